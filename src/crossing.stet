@@ -1,0 +1,48 @@
+// Estimates when food crossed a threshold, along the straight line between two readings.
+
+// Degrees, on whichever scale the user keeps. Nothing is colder than absolute zero in Fahrenheit,
+// so the -999 that a logger writes for a failed probe can't pass as cold food.
+pub type Degrees = Decimal(6)
+pub type Temperature = Degrees where -459.67 <= it <= 1_000_000
+
+// A moment in the years 0 to 9999, give or take a time zone. A Moment's arithmetic is clamped at
+// the ends of its range, and this keeps well clear of them.
+pub type Time = Moment where -(1 << 58) <= it.micros() <= 1 << 58
+
+// Food that went from `warm` at `since` to `cool` at `until`.
+pub data Fall { since: Time, warm: Temperature, until: Time, cool: Temperature }
+  where since < until, warm > cool
+
+// How far the line is above `threshold` at `micros`, scaled by the fall's length to keep it exact.
+pub spec fn Fall.excess(self, threshold: Temperature, micros: Int) -> Int {
+  (@warm.units - threshold.units) * (@until.micros() - micros)
+    + (@cool.units - threshold.units) * (micros - @since.micros())
+}
+
+// The last whole second at which the line hasn't gone below `threshold`. It starts a clock.
+pub fn Fall.second_before(self, threshold: Temperature) -> Moment {
+  require @cool <= threshold <= @warm
+  claim result.micros() % 1_000_000 == 0
+  claim @excess(threshold, result.micros()) >= 0 > @excess(threshold, result.micros() + 1_000_000)
+  claim @since - 1s < result <= @until
+
+  @crossing(threshold, :floor).round_down(1s)
+}
+
+// The first whole second at which the line is no longer above `threshold`. It stops a clock.
+pub fn Fall.second_after(self, threshold: Temperature) -> Moment {
+  require @cool <= threshold <= @warm
+  claim result.micros() % 1_000_000 == 0
+  claim @excess(threshold, result.micros() - 1_000_000) > 0 >= @excess(threshold, result.micros())
+  claim @since <= result < @until + 1s
+
+  @crossing(threshold, :ceiling).round_up(1s)
+}
+
+fn Fall.crossing(self, threshold: Temperature, rounding: Round) -> Moment {
+  require @cool <= threshold <= @warm
+
+  length = (@until - @since).micros()
+  micros = length.mul_div((@warm - threshold).units, (@warm - @cool).units, rounding) else never
+  @since + micros * 1us
+}
