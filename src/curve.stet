@@ -1,0 +1,63 @@
+// Puts a batch's readings in order of time, and merges those that were taken at the same moment.
+import ./crossing { Temperature, Time }
+
+pub data Reading { time: Time, temperature: Temperature }
+
+// The extremes of the readings at one moment. The coldest starts a clock soonest and the warmest
+// stops it latest, so keeping both lets a disagreement only lengthen the cooling time.
+pub data Point { time: Time, coldest: Temperature, warmest: Temperature } where coldest <= warmest
+
+pub type Curve { pub readonly points: List<Point> }
+  claim @points.size > 0, is_in_order(@points)
+
+pub spec fn is_in_order(points: [Point]) -> Bool {
+  every j in 0..points.size {
+    every i in 0..j { points[i].time < points[j].time }
+  }
+}
+
+pub spec fn Point.covers(self, reading: Reading) -> Bool {
+  @time == reading.time and @coldest <= reading.temperature <= @warmest
+}
+
+// No reading was lost, and no point was made up.
+pub spec fn describes(points: [Point], readings: [Reading]) -> Bool {
+  (every reading in readings {
+    any point in points { point.covers(reading) }
+  })
+    and every point in points {
+      readings.has(Reading { time: point.time, temperature: point.coldest })
+        and readings.has(Reading { time: point.time, temperature: point.warmest })
+    }
+}
+
+pub fn Curve.new(readings: [Reading]) -> Curve {
+  require readings.size > 0
+  claim describes(result.points, readings)
+
+  sorted = readings.sorted_by(reading => reading.time)
+  var points = List<Point>()
+  for at, reading in sorted {
+    invariant is_in_order(points), describes(points, sorted[..at])
+    invariant if at > 0 {
+      points.size > 0 and points[points.size - 1].time == sorted[at - 1].time
+    }
+
+    add_reading(edit points, reading)
+  }
+
+  Curve { points }
+}
+
+fn add_reading(edit points: List<Point>, reading: Reading) {
+  Reading { time, temperature } = reading
+  if points.last() is some(last) and last.time == time {
+    points[points.size - 1] = Point {
+      time,
+      coldest: min(last.coldest, temperature),
+      warmest: max(last.warmest, temperature),
+    }
+  } else {
+    points.push(Point { time, coldest: temperature, warmest: temperature })
+  }
+}
