@@ -1,0 +1,159 @@
+// Decides whether a batch's readings prove that it cooled within the limits.
+import ./crossing { Temperature }
+import ./curve { Curve, Point, Reading, describes, is_in_order }
+import ./gaps { Gap, is_cooling, wide_gaps }
+import ./timing { Timing, measure }
+
+pub data Stage { start: Temperature, target: Temperature, allowed: Duration } where start > target
+
+pub data Limits { stages: List<Stage>, max_gap: Duration } where stages.size > 0
+
+pub type Verdict = pass | too_slow | unproven
+
+pub data StageResult { stage: Stage, timing: Timing, has_wide_gap: Bool }
+
+// `gaps` covers all of the cooling, including any that lies between two stages.
+pub data Audit { verdict: Verdict, stages: List<StageResult>, gaps: List<Gap> }
+
+pub fn StageResult.is_too_slow(self) -> Bool { @timing.elapsed > @stage.allowed }
+
+pub fn audit(readings: [Reading], limits: Limits) -> Audit {
+  require readings.size > 0
+
+  // Food that took longer than a stage allows never passes.
+  claim if result.verdict is :pass {
+    every stage in limits.stages {
+      every early in readings {
+        every late in readings {
+          if early.temperature <= stage.start and late.temperature > stage.target {
+            late.time - early.time <= stage.allowed
+          }
+        }
+      }
+    }
+  }
+
+  // A passing log begins at or above each start, and ends at or below each target.
+  claim if result.verdict is :pass {
+    every stage in limits.stages {
+      every reading in readings {
+        (reading.temperature >= stage.start or any other in readings { other.time < reading.time })
+          and (reading.temperature <= stage.target
+            or any other in readings { other.time > reading.time })
+      }
+    }
+  }
+
+  // A wide gap during cooling leaves the batch unproven, however good the rest is.
+  claim every before in readings {
+    every after in readings {
+      if after.time - before.time > limits.max_gap
+          and is_cooling_gap(readings, limits, before, after) {
+        result.verdict is :unproven
+      }
+    }
+  }
+
+  // Nothing else fails a batch.
+  claim (result.verdict is :pass)
+    == (result.gaps.is_empty() and every checked in result.stages {
+      checked.timing.is_complete() and checked.timing.elapsed <= checked.stage.allowed
+    })
+
+  claim result.stages.size == limits.stages.size
+  claim every i, stage in limits.stages {
+    result.stages[i].stage == stage
+      and result.stages[i].timing == measure(Curve(readings), stage.start, stage.target)
+  }
+
+  curve = Curve(readings)
+  stages = limits.stages.map(stage => check_stage(curve, stage, limits.max_gap))
+  start = limits.highest_start()
+  target = limits.lowest_target()
+  gaps = wide_gaps(curve, start, target, limits.max_gap)
+  prove every before in readings {
+    every after in readings {
+      if gaps.is_empty() and is_cooling_gap(readings, limits, before, after) {
+        after.time - before.time <= limits.max_gap
+      }
+    }
+  } by {
+    gap_is_on_curve(curve.points, readings, limits, before, after, start, target)
+  }
+
+  Audit { verdict: decide(stages, gaps), stages, gaps }
+}
+
+// Nothing was logged between two readings, some stage had started by the second of them, and some
+// stage hadn't finished by the first.
+spec fn is_cooling_gap(
+  readings: [Reading],
+  limits: Limits,
+  before: Reading,
+  after: Reading,
+) -> Bool {
+  before.time < after.time
+    and (every other in readings { other.time <= before.time or other.time >= after.time })
+    and (any stage in limits.stages {
+      any early in readings {
+        early.time <= after.time and early.temperature <= stage.start
+      }
+    })
+    and any stage in limits.stages {
+      any late in readings { late.time >= before.time and late.temperature > stage.target }
+    }
+}
+
+// Two readings with nothing between them are neighboring points on the curve.
+proof fn gap_is_on_curve(
+  points: [Point],
+  readings: [Reading],
+  limits: Limits,
+  before: Reading,
+  after: Reading,
+  start: Temperature,
+  target: Temperature,
+) {
+  require is_in_order(points), describes(points, readings)
+  require readings.has(before), readings.has(after), is_cooling_gap(readings, limits, before, after)
+  require every stage in limits.stages { stage.start <= start and stage.target >= target }
+  claim any i in 1..points.size {
+    points[i - 1].time == before.time
+      and points[i].time == after.time
+      and is_cooling(points, i, start, target)
+  }
+
+  i = points.find_where(point => point.time == after.time) else 0
+  prove i >= 1 and points[i].time == after.time
+  prove points[i - 1].time == before.time
+  prove is_cooling(points, i, start, target)
+}
+
+fn check_stage(curve: Curve, stage: Stage, max_gap: Duration) -> StageResult {
+  StageResult {
+    stage,
+    timing: measure(curve, stage.start, stage.target),
+    has_wide_gap: not wide_gaps(curve, stage.start, stage.target, max_gap).is_empty(),
+  }
+}
+
+// A wide gap comes first, because a time that was estimated across one can't be trusted.
+fn decide(stages: [StageResult], gaps: [Gap]) -> Verdict {
+  if not gaps.is_empty() { return :unproven }
+  if stages.any(checked => checked.is_too_slow()) { return :too_slow }
+  if stages.all(checked => checked.timing.is_complete()) { :pass } else { :unproven }
+}
+
+fn Limits.highest_start(self) -> Temperature {
+  claim every stage in @stages { stage.start <= result }
+  claim any stage in @stages { stage.start == result }
+
+  (@stages.max_by(stage => stage.start) else never).start
+}
+
+fn Limits.lowest_target(self) -> Temperature {
+  claim every stage in @stages { stage.target >= result }
+  claim any stage in @stages { stage.target == result }
+
+  (@stages.min_by(stage => stage.target) else never).target
+}
