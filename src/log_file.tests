@@ -1,0 +1,75 @@
+import time
+import tzdata
+
+const heading = "batch,time,temperature\n"
+
+fn chicago() -> Zone { tzdata.load("America/Chicago") else panic("that's a zone") }
+
+// The time in UTC and its offset in minutes, or else what's wrong with it.
+fn time_of(cell: Str, kitchen: Zone? = none) -> Text {
+  batches = parse("{heading}soup,{cell},70\n", kitchen) catch e { return e.message }
+  entry = batches[0].entries[0]
+  "{time.format(entry.reading.time)} {entry.utc_offset / 1m}"
+}
+
+test "rows are gathered by the exact name of their batch" {
+  rows = ["soup", "rice", " soup ", "Soup"].map(name => "{name},2027-01-05T14:00Z,70")
+  batches = parse(heading + rows.join("\n"), none)
+  expect batches.map(batch => "{batch.name} {batch.entries.map(entry => entry.line)}")
+    == ["soup [2, 4]", "rice [3]", "Soup [5]"]
+}
+
+test "an offset is used, whatever the zone" {
+  kitchen = if each(true, false) { some(chicago()) } else { none }
+  expect time_of("2027-01-05T14:00:05.25+05:30", kitchen) == "2027-01-05T08:30:05.250Z 330"
+  expect time_of("2027-01-05 14:00:00.000001Z", kitchen) == "2027-01-05T14:00:00.000001Z 0"
+}
+
+test "a local time needs a zone" {
+  expect time_of("2027-01-05 14:00", chicago()) == "2027-01-05T20:00:00.000Z -360"
+  expect time_of("2027-07-05 14:00:00.000001", chicago()) == "2027-07-05T19:00:00.000001Z -300"
+  expect time_of("2027-01-05 14:00").ends_with("as in --zone America/Chicago")
+}
+
+test "a local time that the clocks repeated or skipped is refused" {
+  expect time_of("2026-11-01 01:30", chicago())
+    == `"2026-11-01 01:30" came twice as the clocks went back, so add -05:00 or -06:00 to it`
+  expect time_of("2026-11-01 01:30-06:00", chicago()) == "2026-11-01T07:30:00.000Z -360"
+  expect time_of("2027-03-14 02:30", chicago())
+    == `"2027-03-14 02:30" was skipped as the clocks went forward`
+}
+
+test "a time needs a real date, an hour and minutes" {
+  cell = each(
+    "",
+    "14:30",
+    "2027-01-05",
+    "2027-01-05T14",
+    "2027-01-05T14+01:00",
+    "2027-01-05+01:00",
+    "2027-02-30 14:00",
+    "2027-01-05 2:30",
+    "2027-01-05 02:30 PM",
+    "2027-01-05 02:30 EST",
+    "1/5/2027 14:30",
+  )
+  expect time_of(cell, chicago()) == "\"{cell}\" isn't a date and time, such as 2027-01-05 14:30"
+}
+
+test "a time that can't be kept exactly is refused" {
+  expect time_of("2027-01-05T14:00:00.0000001Z").ends_with("is finer than a microsecond")
+  expect time_of("0000-01-01T00:00+01:00").ends_with("is outside the years 0 to 9999")
+}
+
+test "a bad row is refused, and not skipped" {
+  expect parse("{heading},2027-01-05T14:00Z,70\n", none) fails BadInput {
+    line: some(2),
+    message: "the batch has no name",
+  }
+
+  expect parse("{heading}\nsoup,2027-01-05T14:00Z,\n", none) fails BadInput { line: some(3), .. }
+}
+
+test "a log without readings is refused" {
+  expect parse(heading, none) fails BadInput { line: none, message: "there are no readings" }
+}
