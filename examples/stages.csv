@@ -1,0 +1,3 @@
+start,target,allowed
+135,70,2h
+70,41,4h

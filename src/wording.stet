@@ -1,0 +1,24 @@
+// Writes temperatures and lengths of time for the report. Nothing is rounded here, so a value
+// that's over its limit never looks equal to it.
+import ./crossing { Degrees }
+
+type Seconds = Decimal(6)
+
+pub fn degrees(temperature: Degrees) -> Text { temperature.text().without_trailing_zeros() }
+
+pub fn length(duration: Duration) -> Text {
+  require duration >= 0s
+
+  hours = duration / 1h
+  minutes = duration % 1h / 1m
+  seconds = Seconds.units((duration % 1m).micros())
+  var parts = List<Text>()
+  if hours > 0 { parts.push("{hours}h") }
+  if minutes > 0 { parts.push("{minutes}m") }
+  if seconds > 0 or parts.is_empty() { parts.push("{seconds.text().without_trailing_zeros()}s") }
+  parts.join(" ")
+}
+
+expect degrees(70) == "70" and degrees(-0.5) == "-0.5" and degrees(0) == "0"
+expect length(0s) == "0s" and length(90m) == "1h 30m" and length(26h + 10s) == "26h 10s"
+expect length(30m + 1us) == "30m 0.000001s"
