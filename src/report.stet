@@ -3,6 +3,7 @@ import printf
 import unicode
 import ./audit { Audit, StageResult, Verdict }
 import ./log_file { Batch }
+import ./timeline
 import ./wording { degrees, length }
 
 pub fn heading(max_gap: Duration) -> Text {
@@ -11,7 +12,9 @@ pub fn heading(max_gap: Duration) -> Text {
 
 pub fn section(batch: Batch, checked: Audit) -> Text {
   name = printf.replace_control_chars(batch.name)
-  "Batch {name}: {label(checked.verdict)}\n{indented(stage_table(checked.stages))}\n"
+  stages = indented(stage_table(checked.stages))
+  readings = indented(timeline.table_of(batch.entries, checked))
+  "Batch {name}: {label(checked.verdict)}\n{stages}\n{readings}\n"
 }
 
 pub fn summary(verdicts: [Verdict]) -> Text {

@@ -1,0 +1,74 @@
+// Lists the readings behind a verdict in order of time, with the crossings and gaps among them.
+import unicode
+import zone
+import ./audit { Audit, StageResult }
+import ./crossing { Temperature }
+import ./log_file { Entry }
+import ./wording { degrees, length }
+
+type Event = logged(Entry) | crossed(threshold: Temperature, note: Text) | gap(Duration)
+
+pub fn table_of(entries: [Entry], checked: Audit) -> Text {
+  require entries.size > 0
+
+  var rows: List<List<Text>> = [["Line", "Time", "Temperature", "Note"]]
+  var previous: Entry? = none
+  for (moment, event) in events(entries, checked) {
+    match event {
+      :logged(entry) => {
+        note = if previous is some(before) { remarks(before, entry, checked.stages) } else { "" }
+        rows.push([
+          "{entry.line}",
+          clock(moment, entry.utc_offset),
+          degrees(entry.reading.temperature),
+          note,
+        ])
+        previous = entry
+      }
+      :crossed(threshold, note) => {
+        utc_offset = (previous else entries[0]).utc_offset
+        rows.push(["", clock(moment, utc_offset), degrees(threshold), note])
+      }
+      :gap(width) => rows.push(["", "", "", "gap too wide: no reading for {length(width)}"])
+    }
+  }
+
+  unicode.format_table(rows, [:right, :left, :right])
+}
+
+// The sort is stable, so at any one moment the readings come first, then crossings, then a gap.
+fn events(entries: [Entry], checked: Audit) -> List<(Moment, Event)> {
+  var found = List<(Moment, Event)>()
+  for entry in entries { found.push((entry.reading.time, :logged(entry))) }
+  for index, result in checked.stages {
+    if result.timing.start is :at(moment) {
+      found.push((moment, :crossed(result.stage.start, "stage {index + 1} starts")))
+    }
+
+    if result.timing.finish is :at(moment) {
+      found.push((moment, :crossed(result.stage.target, "stage {index + 1} finishes")))
+    }
+  }
+
+  for gap in checked.gaps { found.push((gap.since, :gap(gap.until - gap.since))) }
+  found.sort_by(((moment, _)) => moment)
+  found
+}
+
+fn remarks(before: Entry, entry: Entry, stages: [StageResult]) -> Text {
+  if before.reading.time == entry.reading.time { return "same time as line {before.line}" }
+
+  var notes = List<Text>()
+  for result in stages {
+    target = result.stage.target
+    if before.reading.temperature <= target < entry.reading.temperature {
+      notes.push_unique("back above {degrees(target)}")
+    }
+  }
+
+  notes.join(", ")
+}
+
+fn clock(moment: Moment, utc_offset: Duration) -> Text {
+  zone.Offset { seconds: utc_offset.seconds(), name: "" }.format("%F %T%.f %:z", moment)
+}
