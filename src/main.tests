@@ -99,3 +99,29 @@ test "a reader that goes away ends the tool with 141" with scenarios {
     expect process.wait_for_exit(1m) == 141
   })
 }
+
+// Changes one byte of the example's log or stages, or cuts the file short there.
+test "damaged input gets a whole report or a refusal" (in_log: Bool, position: u16, new_byte: u8?)
+    with scenarios {
+  var damaged = copy if in_log { example_log } else { stages }
+  index = Int(position) % damaged.size
+  if new_byte is some(byte) { damaged[index] = byte } else { damaged.truncate(index) }
+  with_tool(() => {
+    write_file(if in_log { "log.csv" } else { "stages.csv" }, damaged)
+    result = run_command(usual)
+    if result.exit_code == 2 {
+      expect result.stdout == "" and result.stderr.starts_with("cooling-audit: ")
+    } else {
+      expect result.exit_code == if result.stdout.contains(": FAIL (") { 1 } else { 0 }
+      expect result.stdout.ends_with(" failed as unproven\n") and result.stderr == ""
+    }
+  })
+}
+
+test "the most distant times and temperatures are audited" with scenarios {
+  with_tool(() => {
+    result = run_on(["soup,0000-01-01 00:00Z,1000000", "soup,9999-12-31 23:59:59.999999Z,-459.67"])
+    expect result.exit_code == 1
+    expect result.stdout.contains("no reading for 87658199h 59m 59.999999s\n")
+  })
+}
