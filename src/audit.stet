@@ -57,9 +57,14 @@ pub fn audit(readings: [Reading], limits: Limits) -> Audit {
   // Nothing else fails a batch.
   claim (result.verdict is :pass)
     == (result.gaps.is_empty() and every checked in result.stages {
-      checked.timing.is_complete() and checked.timing.elapsed <= checked.stage.allowed
+      checked.timing.start is :at(_)
+        and checked.timing.finish is :at(_)
+        and checked.timing.elapsed <= checked.stage.allowed
     })
 
+  // The gaps and the times that decide it are those of these readings and these limits.
+  claim result.gaps
+    == wide_gaps(Curve(readings), limits.highest_start(), limits.lowest_target(), limits.max_gap)
   claim result.stages.size == limits.stages.size
   claim every i, stage in limits.stages {
     result.stages[i].stage == stage
