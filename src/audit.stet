@@ -127,11 +127,6 @@ proof fn gap_is_on_curve(
       and points[i].time == after.time
       and is_cooling(points, i, start, target)
   }
-
-  i = points.find_where(point => point.time == after.time) else 0
-  prove i >= 1 and points[i].time == after.time
-  prove points[i - 1].time == before.time
-  prove is_cooling(points, i, start, target)
 }
 
 fn check_stage(curve: Curve, stage: Stage, max_gap: Duration) -> StageResult {

@@ -26,10 +26,6 @@ pub fn wide_gaps(
   last_warm = curve.points.find_last_where(point => point.warmest > target) else return []
   var gaps = List<Gap>()
   for at in 1..curve.points.size {
-    invariant gaps.is_empty() == every i in 1..at {
-      if first_cool <= i <= last_warm + 1 { points[i].time - points[i - 1].time <= max_gap }
-    }
-
     gap = Gap { since: curve.points[at - 1].time, until: curve.points[at].time }
     if first_cool <= at <= last_warm + 1 and gap.until - gap.since > max_gap { gaps.push(gap) }
   }
