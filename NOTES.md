@@ -22,3 +22,17 @@ Each is settled for now on the side that fails a batch, unless it says otherwise
 5. A batch passes only if its log shows the start and the finish of every stage.
 6. No reading is ignored, and readings that disagree never count in the batch's favor.
 7. A batch that met every limit, with readings to show it, passes.
+
+## Other rules that a user would notice
+- A stage may take exactly the time allowed, and a gap may be exactly as wide as the limit.
+- Time spent exactly at a starting temperature counts. Food exactly at a target has reached it.
+- Each stage is timed by itself, so stages may overlap, and unused time doesn't carry over. A dip
+  below a shared threshold starts the next stage's clock while the earlier one keeps running.
+- A batch with a wide gap is unproven even if it also looks too slow. Its stage shows both findings.
+- A log that misses a stage's start or finish is too slow if the part it covers is already over.
+- Batch names are compared exactly, apart from spaces around them, so "Soup" and "soup" are two.
+- Headings may be in any order and case. Other columns and empty rows are passed over.
+- Nothing that's read is rounded in a batch's favor. A temperature with more than 6 decimal places
+  is refused, and so is a time that has no minutes or is finer than a microsecond.
+- A temperature below -459.67 or above 1,000,000 is refused, which catches a failed probe's -999.
+- A file with no stages or no readings is refused.
