@@ -70,6 +70,30 @@ test "a bad row is refused, and not skipped" {
   expect parse("{heading}\nsoup,2027-01-05T14:00Z,\n", none) fails BadInput { line: some(3), .. }
 }
 
+// To CSV, two ditto marks are one quoted cell, and the row between them is its text.
+test "stray quotes can't hide a reading" {
+  log = each(
+    "batch,time,temperature,by\nsoup,2027-01-05T15:00Z,70,\"\nsoup,2027-01-05T17:00Z,90,\"\n",
+    "by,batch,time,temperature\n\",soup,2027-01-05T15:00Z,90\r\n\",soup,2027-01-05T17:00Z,70\n",
+    "batch,time,temperature\n\",2027-01-05T15:00Z,90\n\",2027-01-05T17:00Z,70\n",
+  )
+  expect parse(log, none) fails BadInput {
+    line: some(2),
+    message: "a quote here runs on into a later line, and may hide a row",
+  }
+}
+
+test "a stray quote among the headings can't hide a reading" {
+  log = "batch,time,temperature,\"\nsoup,2027-01-05T15:00Z,90,\"\nsoup,2027-01-05T17:00Z,70,\n"
+  expect parse(log, none) fails BadInput { line: some(1), .. }
+}
+
+test "a note may have commas or several lines" {
+  note = each("iced, stirred, split, covered", "iced, stirred,\nand covered")
+  log = "batch,time,temperature,note\nsoup,2027-01-05T15:00Z,70,\"{note}\"\n"
+  expect parse(log, none)[0].entries.size == 1
+}
+
 test "a log without readings is refused" {
   expect parse(heading, none) fails BadInput { line: none, message: "there are no readings" }
 }

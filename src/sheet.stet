@@ -12,6 +12,7 @@ pub data Row { line: Int, cells: List<Text> }
 pub fn each_row(text: Str, columns: [Str], handle: fn(Row) fails BadInput) {
   {
     var reader = csv.named_reader(text, ',')
+    refuse_hidden_rows(reader.names, reader.line)
     reader.rename_columns(name => unicode.trim(name).lower_ascii())
     positions = columns.map(
       column => reader.names.find_where(name => name == column)
@@ -19,6 +20,7 @@ pub fn each_row(text: Str, columns: [Str], handle: fn(Row) fails BadInput) {
     )
 
     while reader.next() {
+      refuse_hidden_rows(reader.row, reader.line)
       if reader.row.all(cell => cell.is_blank()) { continue }
       handle(Row {
         line: reader.line,
@@ -27,6 +29,14 @@ pub fn each_row(text: Str, columns: [Str], handle: fn(Row) fails BadInput) {
     }
   } catch csv.ParseError(e) {
     fail BadInput { line: e.line, message: "{e.kind.message()}" }
+  }
+}
+
+// To CSV, two stray quotes in a column, such as ditto marks, make one cell of all that's between
+// them. That cell then has a line break, and at least a whole row's commas.
+fn refuse_hidden_rows(cells: [Text], line: Int) {
+  if cells.any(cell => cell.has('\n') and cell.count(",") >= cells.size - 1) {
+    fail BadInput { line, message: "a quote here runs on into a later line, and may hide a row" }
   }
 }
 
