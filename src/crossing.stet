@@ -46,3 +46,39 @@ fn Fall.crossing(self, threshold: Temperature, rounding: Round) -> Moment {
   micros = length.mul_div((@warm - threshold).units, (@warm - @cool).units, rounding) else never
   @since + micros * 1us
 }
+
+// The line only goes down.
+pub proof fn line_falls(fall: Fall, threshold: Temperature, sooner: Int, later: Int) {
+  require sooner < later
+  claim fall.excess(threshold, later) < fall.excess(threshold, sooner)
+
+  mul_monotonic(1, later - sooner, fall.warm.units - fall.cool.units)
+}
+
+// Between the same two moments, a colder line gets to a start before a warmer one gets to a target.
+pub proof fn starts_before_finishing(
+  colder: Fall,
+  warmer: Fall,
+  start: Temperature,
+  target: Temperature,
+) {
+  require colder.since == warmer.since, colder.until == warmer.until
+  require colder.cool <= warmer.cool <= target < start <= colder.warm <= warmer.warm
+  claim colder.second_before(start) <= warmer.second_after(target)
+
+  started = colder.second_before(start).micros()
+  finished = warmer.second_after(target).micros()
+  if finished < started {
+    line_falls(colder, start, finished, started)
+    mul_monotonic(
+      colder.warm.units - start.units,
+      warmer.warm.units - target.units,
+      colder.until.micros() - finished,
+    )
+    mul_monotonic(
+      colder.cool.units - start.units,
+      warmer.cool.units - target.units,
+      finished - colder.since.micros(),
+    )
+  }
+}

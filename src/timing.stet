@@ -1,13 +1,18 @@
 // Times a fall from one temperature to another: from the first time that the food is down to the
 // start, to the last time that it comes down to the target.
-import ./crossing { Fall, Temperature }
+import ./crossing { Fall, Temperature, starts_before_finishing }
 import ./curve { Curve, Point }
 
 // When a clock started or stopped, or else on which side of the log that must have been.
 pub type Mark = at(Moment) | before_log | after_log
 
 // If a mark is outside the log, `elapsed` is only the part that the log covers.
-pub data Timing { start: Mark, finish: Mark, elapsed: Duration }
+pub type Timing {
+  pub readonly start: Mark,
+  pub readonly finish: Mark,
+  pub readonly elapsed: Duration,
+}
+  claim @elapsed >= 0s
 
 pub fn Timing.is_complete(self) -> Bool { @start is :at(_) and @finish is :at(_) }
 
@@ -17,8 +22,6 @@ pub fn measure(curve: Curve, start: Temperature, target: Temperature) -> Timing 
   claim if result.start is :at(since) and result.finish is :at(until) {
     result.elapsed == until - since
   }
-
-  tested claim result.elapsed >= 0s
 
   // The time covers every stretch from being down to the start to being still above the target.
   claim every early in curve.points {
@@ -31,6 +34,7 @@ pub fn measure(curve: Curve, start: Temperature, target: Temperature) -> Timing 
 
   since = find_start(curve, start)
   until = find_finish(curve, target)
+  proof marks_are_in_order(curve, start, target)
   Timing { start: since, finish: until, elapsed: until.within(curve) - since.within(curve) }
 }
 
@@ -106,4 +110,25 @@ fn coldest_fall(before: Point, after: Point) -> Fall {
 
 fn warmest_fall(before: Point, after: Point) -> Fall {
   Fall { since: before.time, warm: before.warmest, until: after.time, cool: after.warmest }
+}
+
+proof fn marks_are_in_order(curve: Curve, start: Temperature, target: Temperature) {
+  require start > target
+  claim find_start(curve, start).within(curve) <= find_finish(curve, target).within(curve)
+
+  points = curve.points
+  first = points.find_where(point => point.coldest <= start) else return
+  last = points.find_last_where(point => point.warmest > target) else return
+  prove find_start(curve, start).within(curve) <= points[first].time
+  prove points[last].time <= find_finish(curve, target).within(curve)
+  if last < first {
+    // Both crossings are between the same two points.
+    prove last == first - 1
+    starts_before_finishing(
+      coldest_fall(points[last], points[first]),
+      warmest_fall(points[last], points[first]),
+      start,
+      target,
+    )
+  }
 }
