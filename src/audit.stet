@@ -62,6 +62,12 @@ pub fn audit(readings: [Reading], limits: Limits) -> Audit {
         and checked.timing.elapsed <= checked.stage.allowed
     })
 
+  // A failure is too slow just when there's no wide gap and a stage's time is over. So any other
+  // failure is unproven.
+  claim (result.verdict is :too_slow)
+    == (result.gaps.is_empty()
+      and any checked in result.stages { checked.timing.elapsed > checked.stage.allowed })
+
   // The gaps and the times that decide it are those of these readings and these limits.
   claim result.gaps
     == wide_gaps(Curve(readings), limits.highest_start(), limits.lowest_target(), limits.max_gap)
@@ -69,6 +75,8 @@ pub fn audit(readings: [Reading], limits: Limits) -> Audit {
   claim every i, stage in limits.stages {
     result.stages[i].stage == stage
       and result.stages[i].timing == measure(Curve(readings), stage.start, stage.target)
+      and result.stages[i].has_wide_gap
+        == not wide_gaps(Curve(readings), stage.start, stage.target, limits.max_gap).is_empty()
   }
 
   curve = Curve(readings)

@@ -22,6 +22,25 @@ pub fn wide_gaps(
     if is_cooling(points, i, start, target) { points[i].time - points[i - 1].time <= max_gap }
   }
 
+  // The list has each wide gap during cooling, once and in order, and nothing else.
+  claim every i in 1..points.size {
+    if is_cooling(points, i, start, target) and points[i].time - points[i - 1].time > max_gap {
+      result.has(Gap { since: points[i - 1].time, until: points[i].time })
+    }
+  }
+
+  claim every gap in result {
+    gap.until - gap.since > max_gap and any i in 1..points.size {
+      gap.since == points[i - 1].time
+        and gap.until == points[i].time
+        and is_cooling(points, i, start, target)
+    }
+  }
+
+  claim every j in 0..result.size {
+    every i in 0..j { result[i].since < result[j].since }
+  }
+
   first_cool = curve.points.find_where(point => point.coldest <= start) else return []
   last_warm = curve.points.find_last_where(point => point.warmest > target) else return []
   var gaps = List<Gap>()
