@@ -1,4 +1,6 @@
 // Decides whether a batch's readings prove that it cooled within the limits.
+part guarantees
+
 import ./crossing { Temperature }
 import ./curve { Curve, Point, Reading, describes, is_in_order }
 import ./gaps { Gap, is_cooling, wide_gaps }
@@ -48,7 +50,7 @@ pub fn audit(readings: [Reading], limits: Limits) -> Audit {
   claim every before in readings {
     every after in readings {
       if after.time - before.time > limits.max_gap
-          and is_cooling_gap(readings, limits, before, after) {
+          and is_cooling_gap(readings, limits.stages, before, after) {
         result.verdict is :unproven
       }
     }
@@ -86,33 +88,38 @@ pub fn audit(readings: [Reading], limits: Limits) -> Audit {
   gaps = wide_gaps(curve, start, target, limits.max_gap)
   prove every before in readings {
     every after in readings {
-      if gaps.is_empty() and is_cooling_gap(readings, limits, before, after) {
+      if gaps.is_empty() and is_cooling_gap(readings, limits.stages, before, after) {
         after.time - before.time <= limits.max_gap
       }
     }
   } by {
-    gap_is_on_curve(curve.points, readings, limits, before, after, start, target)
+    gap_is_on_curve(curve.points, readings, limits.stages, before, after, start, target)
   }
 
   Audit { verdict: decide(stages, gaps), stages, gaps }
 }
 
-// Nothing was logged between two readings, some stage had started by the second of them, and some
-// stage hadn't finished by the first.
+// Nothing was logged between two readings.
+spec fn are_neighbors(readings: [Reading], before: Reading, after: Reading) -> Bool {
+  before.time < after.time
+    and every other in readings { other.time <= before.time or other.time >= after.time }
+}
+
+// Of two neighboring readings, some stage had started by the second, and some stage hadn't finished
+// by the first.
 spec fn is_cooling_gap(
   readings: [Reading],
-  limits: Limits,
+  stages: [Stage],
   before: Reading,
   after: Reading,
 ) -> Bool {
-  before.time < after.time
-    and (every other in readings { other.time <= before.time or other.time >= after.time })
-    and (any stage in limits.stages {
+  are_neighbors(readings, before, after)
+    and (any stage in stages {
       any early in readings {
         early.time <= after.time and early.temperature <= stage.start
       }
     })
-    and any stage in limits.stages {
+    and any stage in stages {
       any late in readings { late.time >= before.time and late.temperature > stage.target }
     }
 }
@@ -121,15 +128,15 @@ spec fn is_cooling_gap(
 proof fn gap_is_on_curve(
   points: [Point],
   readings: [Reading],
-  limits: Limits,
+  stages: [Stage],
   before: Reading,
   after: Reading,
   start: Temperature,
   target: Temperature,
 ) {
   require is_in_order(points), describes(points, readings)
-  require readings.has(before), readings.has(after), is_cooling_gap(readings, limits, before, after)
-  require every stage in limits.stages { stage.start <= start and stage.target >= target }
+  require readings.has(before), readings.has(after), is_cooling_gap(readings, stages, before, after)
+  require every stage in stages { stage.start <= start and stage.target >= target }
   claim any i in 1..points.size {
     points[i - 1].time == before.time
       and points[i].time == after.time
