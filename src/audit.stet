@@ -1,10 +1,10 @@
 // Decides whether a batch's readings prove that it cooled within the limits.
 part guarantees
 
-import ./crossing { Temperature }
+import ./crossing { Fall, Temperature, Time, line_falls }
 import ./curve { Curve, Point, Reading, describes, is_in_order }
 import ./gaps { Gap, is_cooling, wide_gaps }
-import ./timing { Timing, measure }
+import ./timing { Timing, find_finish, find_start, measure }
 
 pub data Stage { start: Temperature, target: Temperature, allowed: Duration } where start > target
 

@@ -92,3 +92,196 @@ proof fn finds_gap(
     prove is_cooling_gap(readings, stages, before, after)
   }
 }
+
+// The straight line from one reading to the next is above `level` at `moment` if this is positive.
+spec fn height(before: Reading, after: Reading, level: Temperature, moment: Time) -> Int {
+  (before.temperature.units - level.units) * (after.time.micros() - moment.micros())
+    + (after.temperature.units - level.units) * (moment.micros() - before.time.micros())
+}
+
+spec fn surround(readings: [Reading], before: Reading, after: Reading, moment: Time) -> Bool {
+  are_neighbors(readings, before, after) and before.time <= moment <= after.time
+}
+
+// Where readings disagree there are several lines, and any one of them will do for these two.
+spec fn is_down_to(readings: [Reading], level: Temperature, moment: Time) -> Bool {
+  any before in readings {
+    any after in readings {
+      surround(readings, before, after, moment) and height(before, after, level, moment) <= 0
+    }
+  }
+}
+
+spec fn is_above(readings: [Reading], level: Temperature, moment: Time) -> Bool {
+  any before in readings {
+    any after in readings {
+      surround(readings, before, after, moment) and height(before, after, level, moment) > 0
+    }
+  }
+}
+
+// No estimate, rounding or disagreement makes a stage look quicker than the line does. So food
+// that's still above a target when its time is up never passes.
+pub proof fn never_looks_quicker(
+  readings: [Reading],
+  limits: Limits,
+  index: Int,
+  early: Time,
+  late: Time,
+) {
+  require readings.size > 0, 0 <= index < limits.stages.size
+  require is_down_to(readings, limits.stages[index].start, early)
+  require is_above(readings, limits.stages[index].target, late)
+
+  spec checked = audit(readings, limits)
+  spec timing = checked.stages[index].timing
+  claim if timing.start is :at(started) { started <= early }
+  claim if timing.finish is :at(finished) { late < finished }
+  claim if checked.verdict is :pass { late - early < limits.stages[index].allowed }
+
+  stage = limits.stages[index]
+  prove every before in readings {
+    every after in readings {
+      if surround(readings, before, after, early)
+          and height(before, after, stage.start, early) <= 0
+          and timing.start is :at(started) {
+        started <= early
+      }
+    }
+  } by {
+    starts_by(readings, before, after, stage.start, early)
+  }
+
+  prove every before in readings {
+    every after in readings {
+      if surround(readings, before, after, late)
+          and height(before, after, stage.target, late) > 0
+          and timing.finish is :at(finished) {
+        late < finished
+      }
+    }
+  } by {
+    finishes_after(readings, before, after, stage.target, late)
+  }
+}
+
+proof fn starts_by(
+  readings: [Reading],
+  before: Reading,
+  after: Reading,
+  start: Temperature,
+  moment: Time,
+) {
+  require readings.has(before), readings.has(after), surround(readings, before, after, moment)
+  require height(before, after, start, moment) <= 0
+  claim if find_start(Curve(readings), start) is :at(started) { started <= moment }
+
+  points = Curve(readings).points
+  i = points.find_where(point => point.time == after.time) else return
+  prove i > 0 and points[i - 1].covers(before) and points[i].covers(after)
+  first = points.find_where(point => point.coldest <= start) else return
+  :at(started) = find_start(Curve(readings), start) else return
+  prove started <= points[first].time
+  if first < i { return }
+
+  // The food gets down to the start between these two readings.
+  prove before.temperature > start
+  height_is_between(before, after, start, moment)
+  prove first == i
+  fall = Fall {
+    since: before.time,
+    warm: points[i - 1].coldest,
+    until: after.time,
+    cool: points[i].coldest,
+  }
+
+  prove started == fall.second_before(start)
+  lower_line(
+    Reading { time: fall.since, temperature: fall.warm },
+    Reading { time: fall.until, temperature: fall.cool },
+    before,
+    after,
+    start,
+    moment,
+  )
+  prove fall.excess(start, moment.micros()) <= 0
+  if moment < started { line_falls(fall, start, moment.micros(), started.micros()) }
+}
+
+proof fn finishes_after(
+  readings: [Reading],
+  before: Reading,
+  after: Reading,
+  target: Temperature,
+  moment: Time,
+) {
+  require readings.has(before), readings.has(after), surround(readings, before, after, moment)
+  require height(before, after, target, moment) > 0
+  claim if find_finish(Curve(readings), target) is :at(finished) { moment < finished }
+
+  points = Curve(readings).points
+  i = points.find_where(point => point.time == after.time) else return
+  prove i > 0 and points[i - 1].covers(before) and points[i].covers(after)
+  last = points.find_last_where(point => point.warmest > target) else return
+  :at(finished) = find_finish(Curve(readings), target) else return
+  if last >= i { return }
+
+  // The food comes down to the target for good between these two readings.
+  height_is_between(before, after, target, moment)
+  prove last == i - 1
+  fall = Fall {
+    since: before.time,
+    warm: points[i - 1].warmest,
+    until: after.time,
+    cool: points[i].warmest,
+  }
+
+  prove finished == fall.second_after(target)
+  lower_line(
+    before,
+    after,
+    Reading { time: fall.since, temperature: fall.warm },
+    Reading { time: fall.until, temperature: fall.cool },
+    target,
+    moment,
+  )
+  prove fall.excess(target, moment.micros()) > 0
+  if finished < moment { line_falls(fall, target, finished.micros(), moment.micros()) }
+}
+
+proof fn height_is_between(before: Reading, after: Reading, level: Temperature, moment: Time) {
+  require before.time < after.time, before.time <= moment <= after.time
+  claim if before.temperature > level and after.temperature > level {
+    height(before, after, level, moment) > 0
+  }
+
+  claim if before.temperature <= level and after.temperature <= level {
+    height(before, after, level, moment) <= 0
+  }
+}
+
+proof fn lower_line(
+  low_before: Reading,
+  low_after: Reading,
+  before: Reading,
+  after: Reading,
+  level: Temperature,
+  moment: Time,
+) {
+  require low_before.time == before.time,
+    low_after.time == after.time,
+    before.time <= moment <= after.time
+  require low_before.temperature <= before.temperature, low_after.temperature <= after.temperature
+  claim height(low_before, low_after, level, moment) <= height(before, after, level, moment)
+
+  mul_monotonic(
+    low_before.temperature.units - level.units,
+    before.temperature.units - level.units,
+    after.time.micros() - moment.micros(),
+  )
+  mul_monotonic(
+    low_after.temperature.units - level.units,
+    after.temperature.units - level.units,
+    moment.micros() - before.time.micros(),
+  )
+}
