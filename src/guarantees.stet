@@ -285,3 +285,119 @@ proof fn lower_line(
     moment.micros() - before.time.micros(),
   )
 }
+
+// The first readings are at or above the stage's start, and the last are at or below its target.
+spec fn shows_both_ends(readings: [Reading], stage: Stage) -> Bool {
+  every reading in readings {
+    (reading.temperature >= stage.start or any other in readings { other.time < reading.time })
+      and (reading.temperature <= stage.target
+        or any other in readings { other.time > reading.time })
+  }
+}
+
+// Rounding each end to a whole second can add up to two seconds, and that's all the caution costs.
+spec fn is_clearly_in_time(readings: [Reading], stage: Stage) -> Bool {
+  every early: Time {
+    every late: Time {
+      if is_down_to(readings, stage.start, early) and is_above(readings, stage.target, late) {
+        late.micros() - early.micros() + 2_000_000 <= stage.allowed.micros()
+      }
+    }
+  }
+}
+
+// A batch that met every limit, with readings to show it, passes.
+pub proof fn good_batch_passes(readings: [Reading], limits: Limits) {
+  require readings.size > 0
+  require every gap: Gap {
+    not is_wide_gap(readings, limits.stages, limits.max_gap, gap)
+  }
+
+  require every stage in limits.stages {
+    shows_both_ends(readings, stage) and is_clearly_in_time(readings, stage)
+  }
+
+  claim audit(readings, limits).verdict is :pass
+
+  if audit(readings, limits).gaps.first() is some(gap) {
+    lists_the_wide_gaps(readings, limits, gap)
+  }
+
+  prove every stage in limits.stages {
+    measure(Curve(readings), stage.start, stage.target).is_complete()
+      and measure(Curve(readings), stage.start, stage.target).elapsed <= stage.allowed
+  } by {
+    good_stage_is_in_time(readings, stage)
+  }
+}
+
+proof fn good_stage_is_in_time(readings: [Reading], stage: Stage) {
+  require readings.size > 0, shows_both_ends(readings, stage), is_clearly_in_time(readings, stage)
+
+  spec timing = measure(Curve(readings), stage.start, stage.target)
+  claim timing.is_complete(), timing.elapsed <= stage.allowed
+
+  points = Curve(readings).points
+  opening = points[0]
+  closing = points[points.size - 1]
+  prove readings.has(Reading { time: opening.time, temperature: opening.coldest })
+  prove readings.has(Reading { time: closing.time, temperature: closing.warmest })
+  prove opening.coldest >= stage.start and closing.warmest <= stage.target
+  prove timing.is_complete()
+  :at(started) = timing.start else return
+  :at(finished) = timing.finish else return
+  starts_within_a_second(readings, stage.start, started)
+  finishes_within_a_second(readings, stage.target, finished)
+}
+
+proof fn starts_within_a_second(readings: [Reading], start: Temperature, started: Moment) {
+  require readings.size > 0, Curve(readings).points.size > 1
+  require find_start(Curve(readings), start) == :at(started)
+  claim any early: Time { early <= started + 1s and is_down_to(readings, start, early) }
+
+  points = Curve(readings).points
+  first = points.find_where(point => point.coldest <= start) else return
+  i = max(first, 1)
+  before = Reading { time: points[i - 1].time, temperature: points[i - 1].coldest }
+  after = Reading { time: points[i].time, temperature: points[i].coldest }
+  prove readings.has(before) and readings.has(after) and are_neighbors(readings, before, after)
+  if first == 0 {
+    prove height(before, after, start, before.time) <= 0
+    prove is_down_to(readings, start, before.time)
+    return
+  }
+
+  fall = Fall {
+    since: before.time,
+    warm: before.temperature,
+    until: after.time,
+    cool: after.temperature,
+  }
+
+  prove started == fall.second_before(start)
+  early: Time = min(started + 1s, after.time)
+  prove height(before, after, start, early) <= 0
+  prove is_down_to(readings, start, early)
+}
+
+proof fn finishes_within_a_second(readings: [Reading], target: Temperature, finished: Moment) {
+  require readings.size > 0, find_finish(Curve(readings), target) == :at(finished)
+  claim any late: Time { late >= finished - 1s and is_above(readings, target, late) }
+
+  points = Curve(readings).points
+  last = points.find_last_where(point => point.warmest > target) else return
+  before = Reading { time: points[last].time, temperature: points[last].warmest }
+  after = Reading { time: points[last + 1].time, temperature: points[last + 1].warmest }
+  prove readings.has(before) and readings.has(after) and are_neighbors(readings, before, after)
+  fall = Fall {
+    since: before.time,
+    warm: before.temperature,
+    until: after.time,
+    cool: after.temperature,
+  }
+
+  prove finished == fall.second_after(target)
+  late: Time = max(finished - 1s, before.time)
+  prove height(before, after, target, late) > 0
+  prove is_above(readings, target, late)
+}
