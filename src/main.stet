@@ -4,7 +4,7 @@ import io
 import system
 import tzdata
 import zone { Zone }
-import ./audit { Limits, Verdict, audit }
+import ./audit { Audit, Limits, Verdict, audit }
 import ./log_file { Batch }
 import ./report
 import ./sheet { BadInput }
@@ -53,23 +53,68 @@ fn load_inputs(options: Options) -> (Limits, List<Batch>) {
   (Limits { stages, max_gap: options.max_gap }, batches)
 }
 
+fn audit_batch(batch: Batch, limits: Limits) -> Audit {
+  // The claims below use this function, so this one says that it leaves out no reading.
+  claim result == audit(batch.entries.map(entry => entry.reading), limits)
+
+  audit(batch.entries.map(entry => entry.reading), limits)
+}
+
 fn print_audits(batches: [Batch], limits: Limits) -> List<Verdict> {
+  claim if succeeds {
+    result == batches.map(batch => audit_batch(batch, limits).verdict)
+  }
+
+  // Each batch is reported once and in order, with its own audit, and then they're all counted.
+  claim if succeeds {
+    io.printed()
+      == report.heading(limits.max_gap).bytes
+        + batches.flat_map(batch => report.section(batch, audit_batch(batch, limits)).bytes)
+        + report.summary(result).bytes
+  }
+
+  io.with_stdout(print => print(report.heading(limits.max_gap)))
+  verdicts = print_sections(batches, limits)
+  io.with_stdout(print => print(report.summary(verdicts)))
+  verdicts
+}
+
+fn print_sections(batches: [Batch], limits: Limits) -> List<Verdict> {
+  claim if succeeds {
+    result == batches.map(batch => audit_batch(batch, limits).verdict)
+  }
+
+  claim if succeeds {
+    io.printed()
+      == batches.flat_map(batch => report.section(batch, audit_batch(batch, limits)).bytes)
+  }
+
   var verdicts = List<Verdict>()
   io.with_stdout(print => {
-    print(report.heading(limits.max_gap))
     for batch in batches {
-      checked = audit(batch.entries.map(entry => entry.reading), limits)
+      checked = audit_batch(batch, limits)
       print(report.section(batch, checked))
       verdicts.push(checked.verdict)
     }
-
-    print(report.summary(verdicts))
   })
 
   verdicts
 }
 
 fn main() -> u8 {
+  // Given a good command line, all that's in the files is audited, unless they can't be used.
+  claim cli.read<Options> failed _ or load_inputs failed _ or print_audits called
+  claim before print_audits(batches, limits) {
+    any load_inputs(_) returned inputs { inputs == (limits, batches) }
+  }
+
+  // The exit codes are written out, since scripts rely on these numbers.
+  claim if load_inputs failed _ { result == 2 and print_audits never called }
+  claim if print_audits failed _ { result == 3 }
+  claim every print_audits(batches, limits) returned _ {
+    result == if batches.all(batch => audit_batch(batch, limits).verdict is :pass) { 0 } else { 1 }
+  }
+
   options = cli.read<Options>("cooling-audit", reject_repeats: true) catch e {
     return cli.report(e)
   }
