@@ -6,9 +6,10 @@ import ./curve { Curve, Point, Reading, describes, is_in_order }
 import ./gaps { Gap, is_cooling, wide_gaps }
 import ./timing { Timing, find_finish, find_start, measure }
 
-pub data Stage { start: Temperature, target: Temperature, allowed: Duration } where start > target
+pub data Stage { start: Temperature, target: Temperature, allowed: Duration }
+  where start > target, allowed >= 0s
 
-pub data Limits { stages: List<Stage>, max_gap: Duration } where stages.size > 0
+pub data Limits { stages: List<Stage>, max_gap: Duration } where stages.size > 0, max_gap >= 0s
 
 pub type Verdict = pass | too_slow | unproven
 

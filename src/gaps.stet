@@ -2,7 +2,7 @@
 import ./crossing { Temperature }
 import ./curve { Curve, Point }
 
-pub data Gap { since: Moment, until: Moment }
+pub data Gap { since: Moment, until: Moment } where since < until
 
 // Food is cooling between points i - 1 and i if it has been down to `start` by the second of them,
 // and is above `target` at the first of them or later. So both crossings count as cooling.

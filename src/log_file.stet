@@ -1,18 +1,20 @@
 // Reads the temperature log, from a CSV file with the columns batch, time and temperature.
-import zone { Zone }
+import zone { OffsetSeconds, Zone }
 import ./crossing { Time }
 import ./curve { Reading }
 import ./sheet { BadInput, Row }
 
 // A reading, with what the report needs to show it as it was logged.
-pub data Entry { reading: Reading, line: Int, utc_offset: Duration }
+pub data Entry { reading: Reading, line: Int, utc_offset: OffsetSeconds }
 
-pub data Batch { name: Text, entries: List<Entry> }
+pub data Batch { name: Text, entries: List<Entry> } where entries.size > 0
 
 // Batches come in the order of their first rows. `kitchen` is the zone of times with no offset.
 pub fn parse(text: Str, kitchen: Zone?) -> List<Batch> {
   var entries_by_name = Map<Text, List<Entry>>()
   sheet.each_row(text, ["batch", "time", "temperature"], row => {
+    invariant every _, entries in entries_by_name { entries.size > 0 }
+
     [name, time_cell, temperature_cell] = row.cells else panic("three columns were asked for")
     if name.is_empty() {
       fail BadInput { line: row.line, message: "the batch has no name" }
@@ -33,14 +35,14 @@ pub fn parse(text: Str, kitchen: Zone?) -> List<Batch> {
 
 // Returns the moment and its offset from UTC. It refuses what it would have to guess or round,
 // since a change of the clocks could hide an hour of cooling.
-fn parse_time(row: Row, cell: Str, kitchen: Zone?) -> (Time, Duration) {
+fn parse_time(row: Row, cell: Str, kitchen: Zone?) -> (Time, OffsetSeconds) {
   parsed = (if has_minutes(cell) { zone.parse_iso8601(cell) } else { none })
     else fail row.bad_cell(cell, "isn't a date and time, such as 2027-01-05 14:30")
   if parsed.extra_nanos % 1000 != 0 { fail row.bad_cell(cell, "is finer than a microsecond") }
 
   if parsed.offset is some(seconds) {
     moment = parsed.moment() else fail row.bad_cell(cell, "is outside the years 0 to 9999")
-    return (moment, seconds * 1s)
+    return (moment, seconds)
   }
 
   local = kitchen else fail row.bad_cell(
@@ -48,7 +50,10 @@ fn parse_time(row: Row, cell: Str, kitchen: Zone?) -> (Time, Duration) {
     "has no UTC offset, so name the kitchen's time zone, as in --zone America/Chicago",
   )
   match parsed.moment_in(local) {
-    :unique(moment) => (moment, local.offset_at(moment).seconds * 1s)
+    :unique(moment) => {
+      time = Time.of(moment) else panic("a zone moves a four-digit year by a week at most")
+      (time, local.offset_at(moment).seconds)
+    }
     :ambiguous(first, second) => {
       choices = "{local.format("%:z", first)} or {local.format("%:z", second)}"
       fail row.bad_cell(cell, "came twice as the clocks went back, so add {choices} to it")

@@ -9,7 +9,7 @@ fn chicago() -> Zone { tzdata.load("America/Chicago") else panic("that's a zone"
 fn time_of(cell: Str, kitchen: Zone? = none) -> Text {
   batches = parse("{heading}soup,{cell},70\n", kitchen) catch e { return e.message }
   entry = batches[0].entries[0]
-  "{time.format(entry.reading.time)} {entry.utc_offset / 1m}"
+  "{time.format(entry.reading.time)} {entry.utc_offset / 60}"
 }
 
 test "rows are gathered by the exact name of their batch" {

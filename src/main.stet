@@ -1,4 +1,6 @@
 // The command line: reads the two files, audits each batch and prints the report.
+must only panic explicitly
+
 import cli
 import io
 import system

@@ -7,6 +7,8 @@ import ./timeline
 import ./wording { degrees, length }
 
 pub fn heading(max_gap: Duration) -> Text {
+  require max_gap >= 0s
+
   "Cooling audit, allowing up to {length(max_gap)} between readings\n\n"
 }
 

@@ -3,10 +3,11 @@ import unicode
 import zone
 import ./audit { Audit, StageResult }
 import ./crossing { Temperature }
+import ./gaps { Gap }
 import ./log_file { Entry }
 import ./wording { degrees, length }
 
-type Event = logged(Entry) | crossed(threshold: Temperature, note: Text) | gap(Duration)
+type Event = logged(Entry) | crossed(threshold: Temperature, note: Text) | gap(Gap)
 
 pub fn table_of(entries: [Entry], checked: Audit) -> Text {
   require entries.size > 0
@@ -29,7 +30,9 @@ pub fn table_of(entries: [Entry], checked: Audit) -> Text {
         utc_offset = (previous else entries[0]).utc_offset
         rows.push(["", clock(moment, utc_offset), degrees(threshold), note])
       }
-      :gap(width) => rows.push(["", "", "", "gap too wide: no reading for {length(width)}"])
+      :gap(gap) => {
+        rows.push(["", "", "", "gap too wide: no reading for {length(gap.until - gap.since)}"])
+      }
     }
   }
 
@@ -50,7 +53,7 @@ fn events(entries: [Entry], checked: Audit) -> List<(Moment, Event)> {
     }
   }
 
-  for gap in checked.gaps { found.push((gap.since, :gap(gap.until - gap.since))) }
+  for gap in checked.gaps { found.push((gap.since, :gap(gap))) }
   found.sort_by(((moment, _)) => moment)
   found
 }
@@ -69,6 +72,6 @@ fn remarks(before: Entry, entry: Entry, stages: [StageResult]) -> Text {
   notes.join(", ")
 }
 
-fn clock(moment: Moment, utc_offset: Duration) -> Text {
-  zone.Offset { seconds: utc_offset.seconds(), name: "" }.format("%F %T%.f %:z", moment)
+fn clock(moment: Moment, utc_offset: zone.OffsetSeconds) -> Text {
+  zone.Offset { seconds: utc_offset, name: "" }.format("%F %T%.f %:z", moment)
 }

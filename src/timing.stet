@@ -105,10 +105,14 @@ pub fn find_finish(curve: Curve, target: Temperature) -> Mark {
 }
 
 fn coldest_fall(before: Point, after: Point) -> Fall {
+  require before.time < after.time, before.coldest > after.coldest
+
   Fall { since: before.time, warm: before.coldest, until: after.time, cool: after.coldest }
 }
 
 fn warmest_fall(before: Point, after: Point) -> Fall {
+  require before.time < after.time, before.warmest > after.warmest
+
   Fall { since: before.time, warm: before.warmest, until: after.time, cool: after.warmest }
 }
 
