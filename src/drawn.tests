@@ -1,0 +1,54 @@
+// Draws limits and logs that look like cooling, so that every verdict is common. They last some
+// seconds and span some degrees, and often tie or miss a tie by the least that can be written.
+import random { Rng }
+import ./audit { Limits, Stage }
+import ./crossing { Degrees, Temperature }
+import ./curve { Reading }
+
+// A whole number and a fraction, in millionths.
+fn with_fraction(edit rng: Rng, whole: Int) -> Int {
+  fractions = [0, 0, 0, 1, 500_000, 999_999, rng.below(1_000_000)]
+  whole * 1_000_000 + fractions[rng.below(fractions.size)]
+}
+
+fn draw_degrees(edit rng: Rng, whole: Int) -> Temperature {
+  Degrees.units(with_fraction(edit rng, whole))
+}
+
+fn draw_seconds(edit rng: Rng, whole: Int) -> Duration { with_fraction(edit rng, whole) * 1us }
+
+// The stages may overlap, lie apart or be out of order.
+pub fn draw_limits(edit rng: Rng) -> Limits {
+  var stages = List<Stage>()
+  for _ in 0..rng.between(1, 3) {
+    target = rng.between(-3, 1)
+    start = target + rng.between(1, 4)
+    allowed = rng.between(3, 14)
+    stages.push(Stage {
+      start: draw_degrees(edit rng, start),
+      target: draw_degrees(edit rng, target),
+      allowed: draw_seconds(edit rng, allowed),
+    })
+  }
+
+  max_gap = rng.between(3, 5)
+  Limits { stages, max_gap: draw_seconds(edit rng, max_gap) }
+}
+
+// The readings are from `origin` on, in no order. Some share a time, and some warm up again.
+pub fn draw_readings(edit rng: Rng, origin: Moment) -> List<Reading> {
+  count = if rng.chance(0.2) { rng.between(1, 6) } else { 12 }
+  var readings = List<Reading>(), second = 0, level = rng.between(4, 8)
+  var time = origin + draw_seconds(edit rng, second)
+  for _ in 0..count {
+    readings.push(Reading { time, temperature: draw_degrees(edit rng, level) })
+    level -= rng.between(-1, 3)
+    if rng.chance(0.85) {
+      second += rng.between(1, 4)
+      time = origin + draw_seconds(edit rng, second)
+    }
+  }
+
+  rng.shuffle(edit readings)
+  readings
+}
