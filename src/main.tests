@@ -1,5 +1,7 @@
 // These tests run the real main on a simulated machine.
+import random
 import server/scenarios { CommandResult, run_command, start_command, write_file }
+import ./drawn_files { draw_case }
 
 const stages: [u8] = embed "../examples/stages.csv"
 const example_log: [u8] = embed "../examples/log.csv"
@@ -34,6 +36,32 @@ test "a log in which every batch passes exits with 0" with scenarios {
     expect result.stdout.ends_with(
       "1 batch: 1 passed, 0 failed as too slow, 0 failed as unproven\n"
     )
+  })
+}
+
+// Runs the command on drawn files, and compares all that it prints, apart from the padding.
+fn compare_drawn_files(seed: u64) -> Int {
+  var rng = random.new(seed)
+  drawn = draw_case(edit rng)
+  write_file("stages.csv", drawn.stages_csv)
+  write_file("log.csv", drawn.log_csv)
+  result = run_command(drawn.arguments)
+  expect result.stderr == ""
+  expect result.stdout.lines().map(line => "{line.words().list().join(" ")}\n").join("")
+    == drawn.report
+  expect result.exit_code == drawn.exit_code
+  drawn.exit_code
+}
+
+test "any drawn files get the model's report and exit code" (seed: u64) with scenarios {
+  with_tool(() => { _ = compare_drawn_files(seed) })
+}
+
+test "some drawn files pass as a whole, and some fail" with scenarios {
+  with_tool(() => {
+    var exit_codes = List<Int>()
+    for seed in 0..100 { exit_codes.push(compare_drawn_files(u64(seed))) }
+    expect exit_codes.has(0) and exit_codes.has(1)
   })
 }
 

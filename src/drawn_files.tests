@@ -1,0 +1,205 @@
+// Writes drawn limits and logs as files, and says what the command should print for them. That's
+// worked out from the model and the drawn values, with none of the program's reading or wording.
+import random { Rng }
+import ./audit { Limits, Stage, Verdict }
+import ./curve { Reading }
+import ./drawn { draw_limits, draw_readings }
+import ./model { Outcome, StageOutcome, modeled }
+
+// In `report`, the words of a line have one space between them.
+pub data Case { arguments: Text, stages_csv: Text, log_csv: Text, report: Text, exit_code: Int }
+
+// A row of the log, whose time is written `offset` ahead of UTC.
+data Row { batch: Text, reading: Reading, offset: Duration = 0s, line: Int = 0 }
+
+// Every log is within a minute of 08:00 UTC on 2027-03-14, when Chicago's clocks go forward.
+fn midnight() -> Moment { Moment.from_seconds(1_804_982_400) }
+
+fn chicago_offset(moment: Moment) -> Duration {
+  if moment < midnight() + 8h { -6h } else { -5h }
+}
+
+pub fn draw_case(edit rng: Rng) -> Case {
+  limits = draw_limits(edit rng)
+  var rows = List<Row>()
+  for batch in rng.sample(["soup", "Soup", "rice", "beans, red", "phở", "7"], rng.between(1, 6)) {
+    for reading in draw_readings(edit rng, midnight() + 8h - 10s) {
+      rows.push(Row { batch, reading })
+    }
+  }
+
+  rng.shuffle(edit rows)
+  log_csv = write_log(edit rng, edit rows)
+  stage_lines = limits.stages.map(stage => {
+    "{number(stage.start.units)},{number(stage.target.units)},{seconds(stage.allowed)}\n"
+  })
+
+  (report, exit_code) = expected_report(rows, limits)
+  Case {
+    arguments: "log.csv --stages stages.csv --max-gap {seconds(limits.max_gap)} --zone America/Chicago",
+    stages_csv: "start,target,allowed\n{stage_lines.join("")}",
+    log_csv,
+    report,
+    exit_code,
+  }
+}
+
+// Spells the rows in various ways, and records the line and the offset that each was given.
+fn write_log(edit rng: Rng, edit rows: List<Row>) -> Text {
+  var order = [0, 1, 2, 3]
+  rng.shuffle(edit order)
+  ending = if rng.chance(0.5) { "\n" } else { "\r\n" }
+  headings = ["Batch", "time", " TEMPERATURE", "note"]
+  var text = order.map(at => headings[at]).join(",")
+  for edit row in rows {
+    text.add(ending)
+    if rng.chance(0.1) { text.add(pick(edit rng, ["", ",,,"]) + ending) }
+
+    suffix = pick(edit rng, ["", "Z", "+05:30"])
+    row.offset = match suffix[..] {
+      "" => chicago_offset(row.reading.time)
+      "Z" => 0s
+      else => 330m
+    }
+
+    row.line = text.count("\n") + 1
+    cells = [
+      "\"{pick(edit rng, ["", " "])}{row.batch}\"",
+      "2027-03-14{pick(edit rng, [" ", "T"])}{time_of_day(row.reading.time, row.offset)}{suffix}",
+      number(row.reading.temperature.units),
+      pick(edit rng, ["", "70", "\"iced,\nand stirred\""]),
+    ]
+    text.add(order.map(at => cells[at]).join(","))
+  }
+
+  text + pick(edit rng, ["", ending])
+}
+
+fn pick(edit rng: Rng, choices: [Str]) -> Text { choices[rng.below(choices.size)] }
+
+fn expected_report(rows: [Row], limits: Limits) -> (Text, Int) {
+  var names = List<Text>(), verdicts = List<Verdict>()
+  for row in rows { names.push_unique(row.batch) }
+
+  var text = "Cooling audit, allowing up to {seconds(limits.max_gap)} between readings\n\n"
+  for name in names {
+    own = rows.filter(row => row.batch == name)
+    outcome = modeled(own.map(row => row.reading), limits)
+    verdicts.push(outcome.verdict)
+    label = match outcome.verdict {
+      :pass => "PASS"
+      :too_slow => "FAIL (too slow)"
+      :unproven => "FAIL (unproven)"
+    }
+
+    text.add("Batch {name}: {label}\nStage Start Target Took Allowed Result\n")
+    for i, stage in limits.stages { text.add("{i + 1} {stage_line(stage, outcome.stages[i])}\n") }
+    text.add("\nLine Time Temperature Note\n{timeline(own, limits.stages, outcome)}\n")
+  }
+
+  passed = verdicts.count(verdict => verdict is :pass)
+  text.add("{names.size} {if names.size == 1 { "batch" } else { "batches" }}: {passed} passed, ")
+  text.add("{verdicts.count(verdict => verdict is :too_slow)} failed as too slow, ")
+  text.add("{verdicts.count(verdict => verdict is :unproven)} failed as unproven\n")
+  (text, if passed == names.size { 0 } else { 1 })
+}
+
+fn stage_line(stage: Stage, outcome: StageOutcome) -> Text {
+  start = number(stage.start.units)
+  target = number(stage.target.units)
+  var findings = List<Text>()
+  if outcome.has_wide_gap { findings.push("gap too wide") }
+  if outcome.taken > stage.allowed { findings.push("too slow") }
+  if outcome.start is :before_log { findings.push("log begins below {start}") }
+  if outcome.start is :after_log {
+    findings.push("log never gets down to {start}")
+  } else if outcome.finish is :after_log {
+    findings.push("log ends above {target}")
+  }
+
+  if findings.is_empty() { findings.push("in time") }
+  logged = if outcome.start is :at(_) and outcome.finish is :at(_) { "" } else { " logged" }
+  "{start} {target} {seconds(outcome.taken)}{logged} {seconds(stage.allowed)} {findings.join(", ")}"
+}
+
+// Goes through the moments at which anything happens. A crossing is shown in the offset of the
+// reading above it, or else in that of the batch's first row.
+fn timeline(rows: [Row], stages: [Stage], outcome: Outcome) -> Text {
+  var moments = List<Moment>()
+  for row in rows { moments.push_unique(row.reading.time) }
+  for timed in outcome.stages {
+    for mark in [timed.start, timed.finish] {
+      if mark is :at(moment) { moments.push_unique(moment) }
+    }
+  }
+
+  var text = "", previous: Row? = none
+  for moment in moments.sorted() {
+    for row in rows.filter(row => row.reading.time == moment) {
+      note = if previous is some(before) { note_on(row, before, stages) } else { "" }
+      line = "{row.line} {stamp(moment, row.offset)} {number(row.reading.temperature.units)} {note}"
+      text.add("{line.trim()}\n")
+      previous = row
+    }
+
+    when = stamp(moment, (previous else rows[0]).offset)
+    for i, stage in stages {
+      if outcome.stages[i].start == :at(moment) {
+        text.add("{when} {number(stage.start.units)} stage {i + 1} starts\n")
+      }
+
+      if outcome.stages[i].finish == :at(moment) {
+        text.add("{when} {number(stage.target.units)} stage {i + 1} finishes\n")
+      }
+    }
+
+    for gap in outcome.gaps.filter(gap => gap.since == moment) {
+      text.add("gap too wide: no reading for {seconds(gap.until - moment)}\n")
+    }
+  }
+
+  text
+}
+
+fn note_on(row: Row, before: Row, stages: [Stage]) -> Text {
+  if before.reading.time == row.reading.time { return "same time as line {before.line}" }
+  var passed = List<Int>()
+  for stage in stages {
+    if before.reading.temperature <= stage.target and row.reading.temperature > stage.target {
+      passed.push_unique(stage.target.units)
+    }
+  }
+
+  passed.map(units => "back above {number(units)}").join(", ")
+}
+
+fn number(millionths: Int) -> Text {
+  size = millionths.abs()
+  var text =
+    "{if millionths < 0 { "-" } else { "" }}{size / 1_000_000}.{(size % 1_000_000).zero_pad(6)}"
+  while text.ends_with("0") { text.truncate(text.size - 1) }
+  text.trim_suffix(".")
+}
+
+// Nothing that's drawn lasts a minute.
+fn seconds(duration: Duration) -> Text { "{number(duration.micros())}s" }
+
+fn time_of_day(moment: Moment, offset: Duration) -> Text {
+  since = moment + offset - midnight()
+  micros = (since % 1s).micros()
+  fraction = if micros == 0 {
+    ""
+  } else if micros % 1000 == 0 {
+    ".{(micros / 1000).zero_pad(3)}"
+  } else {
+    ".{micros.zero_pad(6)}"
+  }
+
+  [since / 1h, since % 1h / 1m, since % 1m / 1s].map(part => part.zero_pad(2)).join(":") + fraction
+}
+
+fn stamp(moment: Moment, offset: Duration) -> Text {
+  minutes = (offset / 1m).abs()
+  sign = if offset < 0s { "-" } else { "+" }
+  "2027-03-14 {time_of_day(moment, offset)} {sign}{(minutes / 60).zero_pad(2)}:{(minutes % 60).zero_pad(2)}"
+}
