@@ -51,8 +51,6 @@ fn Fall.crossing(self, threshold: Temperature, rounding: Round) -> Moment {
 pub proof fn line_falls(fall: Fall, threshold: Temperature, sooner: Int, later: Int) {
   require sooner < later
   claim fall.excess(threshold, later) < fall.excess(threshold, sooner)
-
-  mul_monotonic(1, later - sooner, fall.warm.units - fall.cool.units)
 }
 
 // Between the same two moments, a colder line gets to a start before a warmer one gets to a target.

@@ -43,8 +43,6 @@ pub proof fn marks_the_stages_with_gaps(readings: [Reading], limits: Limits, ind
   } by {
     finds_gap(readings, [stage], limits.max_gap, stage.start, stage.target, gap)
   }
-
-  if found.first() is some(gap) { prove is_wide_gap(readings, [stage], limits.max_gap, gap) }
 }
 
 proof fn finds_gap(
@@ -73,8 +71,6 @@ proof fn finds_gap(
         found.has(gap)
       }
     }
-  } by {
-    gap_is_on_curve(points, readings, stages, before, after, start, target)
   }
 
   prove every i in 1..points.size {
@@ -88,7 +84,6 @@ proof fn finds_gap(
     before = Reading { time: points[i - 1].time, temperature: points[i - 1].coldest }
     after = Reading { time: points[i].time, temperature: points[i].coldest }
     prove readings.has(before) and readings.has(after)
-    prove are_neighbors(readings, before, after)
     prove is_cooling_gap(readings, stages, before, after)
   }
 }
@@ -181,13 +176,11 @@ proof fn starts_by(
   prove i > 0 and points[i - 1].covers(before) and points[i].covers(after)
   first = points.find_where(point => point.coldest <= start) else return
   :at(started) = find_start(Curve(readings), start) else return
-  prove started <= points[first].time
   if first < i { return }
 
   // The food gets down to the start between these two readings.
   prove before.temperature > start
   height_is_between(before, after, start, moment)
-  prove first == i
   fall = Fall {
     since: before.time,
     warm: points[i - 1].coldest,
@@ -195,7 +188,6 @@ proof fn starts_by(
     cool: points[i].coldest,
   }
 
-  prove started == fall.second_before(start)
   lower_line(
     Reading { time: fall.since, temperature: fall.warm },
     Reading { time: fall.until, temperature: fall.cool },
@@ -204,7 +196,6 @@ proof fn starts_by(
     start,
     moment,
   )
-  prove fall.excess(start, moment.micros()) <= 0
   if moment < started { line_falls(fall, start, moment.micros(), started.micros()) }
 }
 
@@ -228,7 +219,6 @@ proof fn finishes_after(
 
   // The food comes down to the target for good between these two readings.
   height_is_between(before, after, target, moment)
-  prove last == i - 1
   fall = Fall {
     since: before.time,
     warm: points[i - 1].warmest,
@@ -236,7 +226,6 @@ proof fn finishes_after(
     cool: points[i].warmest,
   }
 
-  prove finished == fall.second_after(target)
   lower_line(
     before,
     after,
@@ -273,17 +262,6 @@ proof fn lower_line(
     before.time <= moment <= after.time
   require low_before.temperature <= before.temperature, low_after.temperature <= after.temperature
   claim height(low_before, low_after, level, moment) <= height(before, after, level, moment)
-
-  mul_monotonic(
-    low_before.temperature.units - level.units,
-    before.temperature.units - level.units,
-    after.time.micros() - moment.micros(),
-  )
-  mul_monotonic(
-    low_after.temperature.units - level.units,
-    after.temperature.units - level.units,
-    moment.micros() - before.time.micros(),
-  )
 }
 
 // The first readings are at or above the stage's start, and the last are at or below its target.
@@ -338,12 +316,8 @@ proof fn good_stage_is_in_time(readings: [Reading], stage: Stage) {
   claim timing.is_complete(), timing.elapsed <= stage.allowed
 
   points = Curve(readings).points
-  opening = points[0]
   closing = points[points.size - 1]
-  prove readings.has(Reading { time: opening.time, temperature: opening.coldest })
   prove readings.has(Reading { time: closing.time, temperature: closing.warmest })
-  prove opening.coldest >= stage.start and closing.warmest <= stage.target
-  prove timing.is_complete()
   :at(started) = timing.start else return
   :at(finished) = timing.finish else return
   starts_within_a_second(readings, stage.start, started)
@@ -361,23 +335,10 @@ proof fn starts_within_a_second(readings: [Reading], start: Temperature, started
   before = Reading { time: points[i - 1].time, temperature: points[i - 1].coldest }
   after = Reading { time: points[i].time, temperature: points[i].coldest }
   prove readings.has(before) and readings.has(after) and are_neighbors(readings, before, after)
-  if first == 0 {
-    prove height(before, after, start, before.time) <= 0
-    prove is_down_to(readings, start, before.time)
-    return
-  }
+  if first == 0 { return }  // The first reading is exactly at the start.
 
-  fall = Fall {
-    since: before.time,
-    warm: before.temperature,
-    until: after.time,
-    cool: after.temperature,
-  }
-
-  prove started == fall.second_before(start)
   early: Time = min(started + 1s, after.time)
   prove height(before, after, start, early) <= 0
-  prove is_down_to(readings, start, early)
 }
 
 proof fn finishes_within_a_second(readings: [Reading], target: Temperature, finished: Moment) {
@@ -389,15 +350,7 @@ proof fn finishes_within_a_second(readings: [Reading], target: Temperature, fini
   before = Reading { time: points[last].time, temperature: points[last].warmest }
   after = Reading { time: points[last + 1].time, temperature: points[last + 1].warmest }
   prove readings.has(before) and readings.has(after) and are_neighbors(readings, before, after)
-  fall = Fall {
-    since: before.time,
-    warm: before.temperature,
-    until: after.time,
-    cool: after.temperature,
-  }
 
-  prove finished == fall.second_after(target)
   late: Time = max(finished - 1s, before.time)
   prove height(before, after, target, late) > 0
-  prove is_above(readings, target, late)
 }

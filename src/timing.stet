@@ -123,6 +123,8 @@ proof fn marks_are_in_order(curve: Curve, start: Temperature, target: Temperatur
   points = curve.points
   first = points.find_where(point => point.coldest <= start) else return
   last = points.find_last_where(point => point.warmest > target) else return
+
+  // These settle it if some point is both down to the start and above the target.
   prove find_start(curve, start).within(curve) <= points[first].time
   prove points[last].time <= find_finish(curve, target).within(curve)
   if last < first {
