@@ -1,5 +1,5 @@
 // Decides whether a batch's readings prove that it cooled within the limits.
-part guarantees
+part guarantees, lemmas
 
 import ./crossing { Fall, Temperature, Time, line_falls }
 import ./curve { Curve, Point, Reading, describes, is_in_order }
@@ -123,26 +123,6 @@ spec fn is_cooling_gap(
     and any stage in stages {
       any late in readings { late.time >= before.time and late.temperature > stage.target }
     }
-}
-
-// Two readings with nothing between them are neighboring points on the curve.
-proof fn gap_is_on_curve(
-  points: [Point],
-  readings: [Reading],
-  stages: [Stage],
-  before: Reading,
-  after: Reading,
-  start: Temperature,
-  target: Temperature,
-) {
-  require is_in_order(points), describes(points, readings)
-  require readings.has(before), readings.has(after), is_cooling_gap(readings, stages, before, after)
-  require every stage in stages { stage.start <= start and stage.target >= target }
-  claim any i in 1..points.size {
-    points[i - 1].time == before.time
-      and points[i].time == after.time
-      and is_cooling(points, i, start, target)
-  }
 }
 
 fn check_stage(curve: Curve, stage: Stage, max_gap: Duration) -> StageResult {
