@@ -35,8 +35,9 @@ pub fn draw_case(edit rng: Rng) -> Case {
   })
 
   (report, exit_code) = expected_report(rows, limits)
+  max_gap = seconds(limits.max_gap)
   Case {
-    arguments: "log.csv --stages stages.csv --max-gap {seconds(limits.max_gap)} --zone America/Chicago",
+    arguments: "log.csv --stages stages.csv --max-gap {max_gap} --zone America/Chicago",
     stages_csv: "start,target,allowed\n{stage_lines.join("")}",
     log_csv,
     report,
@@ -201,5 +202,6 @@ fn time_of_day(moment: Moment, offset: Duration) -> Text {
 fn stamp(moment: Moment, offset: Duration) -> Text {
   minutes = (offset / 1m).abs()
   sign = if offset < 0s { "-" } else { "+" }
-  "2027-03-14 {time_of_day(moment, offset)} {sign}{(minutes / 60).zero_pad(2)}:{(minutes % 60).zero_pad(2)}"
+  from_utc = "{sign}{(minutes / 60).zero_pad(2)}:{(minutes % 60).zero_pad(2)}"
+  "2027-03-14 {time_of_day(moment, offset)} {from_utc}"
 }

@@ -104,7 +104,7 @@ fn print_sections(batches: [Batch], limits: Limits) -> List<Verdict> {
 }
 
 fn main() -> u8 {
-  // Given a good command line, all that's in the files is audited, unless they can't be used.
+  // Given a good command line, all that was read is audited, unless the files can't be used.
   claim cli.read<Options> failed _ or load_inputs failed _ or print_audits called
   claim before print_audits(batches, limits) {
     any load_inputs(_) returned inputs { inputs == (limits, batches) }
