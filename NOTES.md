@@ -13,6 +13,9 @@ Each is settled for now on the side that fails a batch, unless it says otherwise
   lowest target. Gaps in hot holding before that, or in cold storage after it, fail nothing.
 - **How exact is a reading?** Here its time and temperature are taken as written, so 14:05 is
   14:05:00. A margin for the thermometer's error belongs in the limits.
+- **May rounding fail a batch that was just in time?** Here it may, since the spec has rounding
+  lengthen the time, and rule 7 is judged on the rounded times. That adds under two seconds. Even
+  readings exactly at both thresholds, at 14:00:00.5 and 16:00:00.5, are timed as 2h 1s.
 
 ## Rules that must always hold
 1. Food that took longer than a stage allows never passes.

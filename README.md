@@ -51,19 +51,36 @@ skipped is refused. A batch's log should cover one cooling, and begin while the 
 [NOTES.md](NOTES.md) has the finer points.
 
 ## What's proved, and what's tested
-Proved, for any readings and limits, once they've been read:
-- In a batch that passes, no reading above a stage's target comes more than the allowed time after a
-  reading at or below its starting temperature.
+**Proved,** for any readings and limits, once they've been read. "The line" is the straight line from
+one reading to the next, through any choice of readings that share a time.
+- In a batch that passes, neither a reading nor the line is above a stage's target more than the
+  allowed time after one was at or below its starting temperature.
 - A batch that passes begins at or above every starting temperature, and ends at or below every target.
-- A gap that's too wide during cooling makes the batch unproven.
-- Each start and finish is the straight-line crossing, rounded outward to the nearest second, and a
-  finish comes after every reading that's above its target.
+- Each start and finish is the line's crossing, rounded outward to a whole second. A start is never
+  after the line is down to its temperature, and a finish is after every moment above its target.
+- A stage's time is never negative.
 - Sorting the readings and merging duplicates keeps the coldest and the warmest at each moment.
-- A batch passes exactly when it has no such gap, and every stage starts and finishes within the log
-  and within its time.
+- The gaps that are found are exactly those that are too wide during cooling, each once and in order.
+  A stage is marked with a gap exactly when one falls in that stage.
+- A batch with such a gap is unproven. Without one, it's too slow if a stage's time is over its limit,
+  passes if every stage starts and finishes within the log and in time, and is otherwise unproven.
+- A batch does pass if it has no such gap, its log shows both ends of every stage, and the line
+  finishes each with two seconds to spare. Any closer than that, rounding may fail it.
+- The report has one section for each batch, in order, made from the audit of all of its readings.
+- Once the report is written, the exit code is 0 if every batch passed, and 1 if not. It's 2 if
+  reading the files fails, and 3 if writing the report does, though a closed pipe ends it with 141.
+- No index, sum or requirement in this program's own code can fail. That leaves out its libraries,
+  and running out of memory.
 
-Only tested: reading the files and their times, gathering rows into batches, the report with its list
-of gaps, the exit codes, that a stage's time is never negative, and which kind of failure a batch
-without a wide gap gets. Verdicts and stage times are also compared with a second-by-second model,
-and the built program is run on a million readings. Array bounds and overflow that the compiler
-can't rule out are checked at run time.
+**The proofs stop** at the text on either side. These are only tested:
+- Reading the command line, the files and their times, refusing bad input, and gathering every row
+  into its batch.
+- The words and numbers in the report: the printed verdicts, times, readings, gaps and final counts.
+
+For those, the command is run on drawn files, and all that it prints, apart from padding, is compared
+with a second-by-second model, as is its exit code. The drawn logs have fractions of seconds and of
+degrees, duplicates, rewarming, mixed batches and a change of the clocks, but last under a minute.
+Longer ones are tried by examples, and the built program is run on a million readings.
+
+**Checked at run time,** by stopping the program: that a row has the three cells that were asked for,
+and that a time zone doesn't move a time by thousands of years.
