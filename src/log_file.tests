@@ -88,6 +88,18 @@ test "a stray quote among the headings can't hide a reading" {
   expect parse(log, none) fails BadInput { line: some(1), .. }
 }
 
+test "stray quotes can't hide a reading whose row leaves off its last cells" {
+  log = "batch,time,temperature,note,by\n"
+    + "soup,2027-01-05T15:00Z,40,,\"\n"
+    + "soup,2027-01-05T17:00Z,90,\"\n"
+  expect parse(log, none) fails BadInput { line: some(2), .. }
+}
+
+test "stray quotes can't hide a reading after a line that ends in CR alone" {
+  log = "batch,time,temperature,by\nsoup,2027-01-05T15:00Z,40,\"\rsoup,2027-01-05T17:00Z,90,\"\n"
+  expect parse(log, none) fails BadInput { line: some(2), .. }
+}
+
 test "a note may have commas or several lines" {
   note = each("iced, stirred, split, covered", "iced, stirred,\nand covered")
   log = "batch,time,temperature,note\nsoup,2027-01-05T15:00Z,70,\"{note}\"\n"
