@@ -1,0 +1,60 @@
+import random { Rng }
+
+const wanted: List<Text> = ["batch", "time", "temperature"]
+
+// Each line of `text` after the headings was typed as a row, with these cells in the wanted
+// columns.
+data Typed { text: Text, rows: List<List<Text>> }
+
+// Types a sheet as a person might, who doesn't know what a quote means to CSV. The other columns
+// are anywhere, they often have a stray quote, and a row may leave off those at its end.
+fn draw_typed(edit rng: Rng) -> Typed {
+  var columns = copy wanted
+  for other in ["note", "by", "pan", "shelf", "probe", "action"].first_items(rng.between(0, 6)) {
+    columns.insert(if rng.chance(0.7) { columns.size } else { rng.below(columns.size) }, other)
+  }
+
+  var text = "", rows = List<List<Text>>()
+  for line in 0..rng.between(3, 5) {
+    row: List<Text> = if line == 0 { wanted } else { ["soup", "2027-01-05 1{line}:00", "9{line}"] }
+    var cells = columns.map(column => {
+      if wanted.find(column) is some(at) { row[at] } else { draw_other(edit rng) }
+    })
+
+    needed = columns.find_last_where(column => wanted.has(column)) else panic("they're all there")
+    if rng.chance(0.4) { cells.truncate(rng.between(needed + 1, cells.size)) }
+    text.add(cells.join(",") + pick(edit rng, ["\n", "\n", "\n", "\r\n", "\r\n", "\n\n", "\r"]))
+    if line > 0 { rows.push(row) }
+  }
+
+  Typed { text, rows }
+}
+
+fn draw_other(edit rng: Rng) -> Text {
+  if rng.chance(0.85) {
+    ""
+  } else {
+    pick(edit rng, ["\"", "\"", "\"iced", "pan 2\"", "\"a, b\""])
+  }
+}
+
+fn pick(edit rng: Rng, choices: [Str]) -> Text { choices[rng.below(choices.size)] }
+
+fn rows_of(text: Str) -> List<List<Text>> {
+  var rows = List<List<Text>>()
+  each_row(text, wanted.map(column => column[..]), row => rows.push(row.cells))
+  rows
+}
+
+// Most are refused, so it takes many sheets to find one that's wrongly accepted.
+test "every row that was typed is read, or else the sheet is refused" {
+  var rng = random.new(1), accepted = 0
+  for _ in 0..30_000 {
+    typed = draw_typed(edit rng)
+    rows = rows_of(typed.text) catch _ { continue }
+    expect (typed.text, rows) == (typed.text, typed.rows)
+    accepted += 1
+  }
+
+  expect accepted >= 3000
+}
