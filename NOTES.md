@@ -35,8 +35,9 @@ Each is settled for now on the side that fails a batch, unless it says otherwise
 - A log that misses a stage's start or finish is too slow if the part it covers is already over.
 - Batch names are compared exactly, apart from spaces around them, so "Soup" and "soup" are two.
 - Headings may be in any order and case. Other columns and empty rows are passed over.
-- A quoted cell that has a line break and as many commas as a whole row is refused, since stray
-  quotes, such as ditto marks, would otherwise hide the rows between them.
+- Stray quotes, such as ditto marks, would hide the rows between them. So a cell with a line break
+  is refused if it has a whole row's commas, or if two of its row's lines each have digits in two
+  places with a comma between. Among the headings, one such line is enough.
 - Nothing that's read is rounded in a batch's favor. A temperature with more than 6 decimal places
   is refused, and so is a time that has no minutes or is finer than a microsecond.
 - A temperature below -459.67 or above 1,000,000 is refused, which catches a failed probe's -999.

@@ -101,7 +101,7 @@ test "stray quotes can't hide a reading after a line that ends in CR alone" {
 }
 
 test "a note may have commas or several lines" {
-  note = each("iced, stirred, split, covered", "iced, stirred,\nand covered")
+  note = each("iced, stirred, split, covered", "iced, stirred,\nand covered", "2 pans,\nshelf 3")
   log = "batch,time,temperature,note\nsoup,2027-01-05T15:00Z,70,\"{note}\"\n"
   expect parse(log, none)[0].entries.size == 1
 }

@@ -3,6 +3,9 @@ import csv
 import unicode
 import ./crossing { Degrees, Temperature }
 
+const line_breaks = ascii_set("\r\n")
+const digits = ascii_set("0123456789")
+
 pub data BadInput { line: Int?, message: Text }
 
 // The cells are trimmed, and in the order in which their columns were asked for.
@@ -12,7 +15,7 @@ pub data Row { line: Int, cells: List<Text> }
 pub fn each_row(text: Str, columns: [Str], handle: fn(Row) fails BadInput) {
   {
     var reader = csv.named_reader(text, ',')
-    refuse_hidden_rows(reader.names, reader.line)
+    refuse_hidden_rows(reader.names, reader.line, own_rows: 0)
     reader.rename_columns(name => unicode.trim(name).lower_ascii())
     positions = columns.map(
       column => reader.names.find_where(name => name == column)
@@ -20,7 +23,7 @@ pub fn each_row(text: Str, columns: [Str], handle: fn(Row) fails BadInput) {
     )
 
     while reader.next() {
-      refuse_hidden_rows(reader.row, reader.line)
+      refuse_hidden_rows(reader.row, reader.line, own_rows: 1)
       if reader.row.all(cell => cell.is_blank()) { continue }
       handle(Row {
         line: reader.line,
@@ -32,12 +35,23 @@ pub fn each_row(text: Str, columns: [Str], handle: fn(Row) fails BadInput) {
   }
 }
 
-// To CSV, two stray quotes in a column, such as ditto marks, make one cell of all that's between
-// them. That cell then has a line break, and at least a whole row's commas.
-fn refuse_hidden_rows(cells: [Text], line: Int) {
-  if cells.any(cell => cell.has('\n') and cell.count(",") >= cells.size - 1) {
+// To CSV, two stray quotes, such as ditto marks, make one cell of all that's between them. That
+// cell has a line break. It also has a whole row's commas, unless some rows leave off their last
+// cells, and then what shows it is that more than `own_rows` of the lines look like rows.
+fn refuse_hidden_rows(cells: [Text], line: Int, own_rows: Int) {
+  if not cells.any(has_line_break) { return }
+
+  if cells.any(cell => has_line_break(cell) and cell.count(",") >= cells.size - 1)
+      or cells.join(",").split_in(line_breaks).count(looks_like_row) > own_rows {
     fail BadInput { line, message: "a quote here runs on into a later line, and may hide a row" }
   }
+}
+
+fn has_line_break(cell: Str) -> Bool { cell.find_in(line_breaks) is not none }
+
+// A reading has digits in its time and its temperature, and a stage has them in all three cells.
+fn looks_like_row(line: Str) -> Bool {
+  line.split(',').list().count(cell => cell.find_in(digits) is not none) >= 2
 }
 
 // Describes what's wrong with one of this row's cells.
