@@ -39,3 +39,14 @@ test "each reading keeps its own offset, and a gap shows its exact width" {
 
     """
 }
+
+test "rewarming is noted whichever of two readings at one time was written first" {
+  (first, second) = each((68, 75), (75, 68))
+  expect timeline_of([
+    "2027-01-05 14:00Z,135",
+    "2027-01-05 14:20Z,65",
+    "2027-01-05 14:40Z,{first}",
+    "2027-01-05 14:40Z,{second}",
+    "2027-01-05 15:00Z,60",
+  ]).contains("75  back above 70\n")
+}
