@@ -1,4 +1,6 @@
+import random
 import ./audit { Limits, Stage, audit }
+import ./drawn { draw_limits, draw_readings }
 import ./log_file
 
 fn timeline_of(rows: [Str]) -> Text {
@@ -49,4 +51,38 @@ test "rewarming is noted whichever of two readings at one time was written first
     "2027-01-05 14:40Z,{second}",
     "2027-01-05 15:00Z,60",
   ]).contains("75  back above 70\n")
+}
+
+// Each entry keeps its line number, so the tables have to be exactly the same.
+test "the order of the rows changes nothing in the table" (seed: u64) {
+  var rng = random.new(seed)
+  limits = draw_limits(edit rng)
+  readings = draw_readings(edit rng, Moment.epoch())
+  var entries = List<Entry>()
+  for line, reading in readings {
+    entries.push(Entry { reading, line, utc_offset: rng.between(-1, 1) * 3600 })
+  }
+
+  checked = audit(readings, limits)
+  in_file_order = table_of(entries, checked)
+  rng.shuffle(edit entries)
+  expect table_of(entries, checked) == in_file_order
+}
+
+test "a target is noted at just the times when a reading is back above it" (seed: u64) {
+  var rng = random.new(seed)
+  limits = draw_limits(edit rng)
+  readings = draw_readings(edit rng, Moment.epoch())
+  entries = readings.map(reading => Entry { reading, line: 1, utc_offset: 0 })
+  lines = table_of(entries, audit(readings, limits)).lines().map(line => "{line},")
+  for stage in limits.stages {
+    for now in readings {
+      earlier = readings.map(reading => reading.time).filter(time => time < now.time).max()
+      is_back = readings.any(
+        reading => reading.time == earlier and reading.temperature <= stage.target
+      ) and readings.any(reading => reading.time == now.time and reading.temperature > stage.target)
+      note = "back above {degrees(stage.target)},"
+      expect lines.any(line => line.contains(clock(now.time, 0)) and line.contains(note)) == is_back
+    }
+  }
 }
