@@ -33,6 +33,8 @@ Each is settled for now on the side that fails a batch, unless it says otherwise
   below a shared threshold starts the next stage's clock while the earlier one keeps running.
 - A batch with a wide gap is unproven even if it also looks too slow. Its stage shows both findings.
 - A log that misses a stage's start or finish is too slow if the part it covers is already over.
+- Readings at one time are listed warmest first. That one is noted as "back above" a target if any
+  reading at the time before was at or below it.
 - Batch names are compared exactly, apart from spaces around them, so "Soup" and "soup" are two.
 - Headings may be in any order and case. Other columns and empty rows are passed over.
 - Stray quotes, such as ditto marks, would hide the rows between them. So a cell with a line break

@@ -124,7 +124,7 @@ fn stage_line(stage: Stage, outcome: StageOutcome) -> Text {
 }
 
 // Goes through the moments at which anything happens. A crossing is shown in the offset of the
-// reading above it, or else in that of the batch's first row.
+// reading above it, or else in that of the one below.
 fn timeline(rows: [Row], stages: [Stage], outcome: Outcome) -> Text {
   var moments = List<Moment>()
   for row in rows { moments.push_unique(row.reading.time) }
@@ -134,16 +134,17 @@ fn timeline(rows: [Row], stages: [Stage], outcome: Outcome) -> Text {
     }
   }
 
+  began = rows.map(row => row.reading.time).min() else panic("a batch has a row")
   var text = "", previous: Row? = none
   for moment in moments.sorted() {
-    for row in rows.filter(row => row.reading.time == moment) {
+    for row in rows_at(rows, moment) {
       note = if previous is some(before) { note_on(row, before, stages) } else { "" }
       line = "{row.line} {stamp(moment, row.offset)} {number(row.reading.temperature.units)} {note}"
       text.add("{line.trim()}\n")
       previous = row
     }
 
-    when = stamp(moment, (previous else rows[0]).offset)
+    when = stamp(moment, (previous else rows_at(rows, began)[0]).offset)
     for i, stage in stages {
       if outcome.stages[i].start == :at(moment) {
         text.add("{when} {number(stage.start.units)} stage {i + 1} starts\n")
@@ -160,6 +161,11 @@ fn timeline(rows: [Row], stages: [Stage], outcome: Outcome) -> Text {
   }
 
   text
+}
+
+// The warmest comes first, and equal ones stay in the file's order.
+fn rows_at(rows: [Row], moment: Moment) -> List<Row> {
+  rows.filter(row => row.reading.time == moment).sorted_by(row => -row.reading.temperature.units)
 }
 
 fn note_on(row: Row, before: Row, stages: [Stage]) -> Text {

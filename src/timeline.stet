@@ -12,9 +12,12 @@ type Event = logged(Entry) | crossed(threshold: Temperature, note: Text) | gap(G
 pub fn table_of(entries: [Entry], checked: Audit) -> Text {
   require entries.size > 0
 
+  // The warmest is first at each time, so it's compared with the coldest of the time before.
+  in_order =
+    entries.sorted_by(entry => (entry.reading.time, -entry.reading.temperature.units, entry.line))
   var rows: List<List<Text>> = [["Line", "Time", "Temperature", "Note"]]
   var previous: Entry? = none
-  for (moment, event) in events(entries, checked) {
+  for (moment, event) in events(in_order, checked) {
     match event {
       :logged(entry) => {
         note = if previous is some(before) { remarks(before, entry, checked.stages) } else { "" }
@@ -27,7 +30,7 @@ pub fn table_of(entries: [Entry], checked: Audit) -> Text {
         previous = entry
       }
       :crossed(threshold, note) => {
-        utc_offset = (previous else entries[0]).utc_offset
+        utc_offset = (previous else in_order[0]).utc_offset
         rows.push(["", clock(moment, utc_offset), degrees(threshold), note])
       }
       :gap(gap) => {
