@@ -75,6 +75,20 @@ test "the hour that's gained when the clocks go back counts" with scenarios {
   })
 }
 
+// In New York these readings are 2h 45m apart, but EST's clocks never go back.
+test "a zone's abbreviation can't hide the hour that's gained" with scenarios {
+  with_tool(() => {
+    write_file(
+      "log.csv",
+      "batch,time,temperature\nsoup,2026-11-01 00:30,135\nsoup,2026-11-01 02:15,41\n",
+    )
+    expect run_command("log.csv --stages stages.csv --max-gap 2h --zone EST") == refused(
+      "places that use EST change their clocks differently, "
+        + "so give --zone a place, such as America/Chicago, or UTC"
+    )
+  })
+}
+
 test "a stage says which end of it the log misses" with scenarios {
   with_tool(() => {
     result = run_on(["soup,2027-01-05 14:00,120", "soup,2027-01-05 14:30,90"])
