@@ -89,6 +89,29 @@ test "a zone's abbreviation can't hide the hour that's gained" with scenarios {
   })
 }
 
+// Whoever gives the abbreviation on their own clock has to get their own clock's changes.
+test "an abbreviation is accepted as a zone only if it's right wherever it's used" {
+  days = List.filled_by(365, day => Moment.from_seconds(1_798_804_800) + day * 24h)  // 2027
+  var wrong = Set<Text>()
+  for name in tzdata.names() {
+    place = tzdata.load(name) else panic("it's listed")
+    for abbreviation in Set.of(days.map(day => place.offset_at(day).name)) {
+      taken_for = load_zone(abbreviation) catch _ { continue }
+      if days.any(day => taken_for.offset_at(day).seconds != place.offset_at(day).seconds) {
+        wrong.add(abbreviation)
+      }
+    }
+  }
+
+  expect wrong.keys() == []
+}
+
+test "every place is accepted as a zone, and so is UTC" {
+  for name in tzdata.names() {
+    if name.has('/') or name == "UTC" { expect load_zone(name).name() == name }
+  }
+}
+
 test "a stage says which end of it the log misses" with scenarios {
   with_tool(() => {
     result = run_on(["soup,2027-01-05 14:00,120", "soup,2027-01-05 14:30,90"])
