@@ -42,5 +42,7 @@ Each is settled for now on the side that fails a batch, unless it says otherwise
   places with a comma between. Among the headings, one such line is enough.
 - Nothing that's read is rounded in a batch's favor. A temperature with more than 6 decimal places
   is refused, and so is a time that has no minutes or is finer than a microsecond.
+- `--zone` refuses CET, EET, EST, GMT, HST and MST, since the places that use each of them change
+  their clocks differently, and the wrong one could hide an hour.
 - A temperature below -459.67 or above 1,000,000 is refused, which catches a failed probe's -999.
 - A file with no stages or no readings is refused.

@@ -35,6 +35,14 @@ Options is cli.Cli {
 type Refusal { message: Text }
 
 fn load_zone(name: Str) -> Zone {
+  // These are zones too, but not the ones that people mean. EST never changes its clocks.
+  if name is "CET" | "EET" | "EST" | "GMT" | "HST" | "MST" {
+    fail Refusal {
+      message: "places that use {name} change their clocks differently, "
+        + "so give --zone a place, such as America/Chicago, or UTC",
+    }
+  }
+
   tzdata.load(name) else fail Refusal {
     message: "--zone isn't the name of a time zone, such as America/Chicago or UTC",
   }
