@@ -190,3 +190,11 @@ test "the most distant times and temperatures are audited" with scenarios {
     expect result.stdout.contains("no reading for 87658199h 59m 59.999999s\n")
   })
 }
+
+// Some loggers write this date when they have none.
+test "a local time that's past the year 9999 in UTC is refused" with scenarios {
+  with_tool(() => {
+    expect run_on(["soup,9999-12-31 23:59,70"])
+      == refused(`log.csv, line 2: "9999-12-31 23:59" is outside the years 0 to 9999`)
+  })
+}
