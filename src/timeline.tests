@@ -1,4 +1,5 @@
 import random
+import tzdata
 import ./audit { Limits, Stage, audit }
 import ./drawn { draw_limits, draw_readings }
 import ./log_file
@@ -85,4 +86,19 @@ test "a target is noted at just the times when a reading is back above it" (seed
       expect lines.any(line => line.contains(clock(now.time, 0)) and line.contains(note)) == is_back
     }
   }
+}
+
+test "a reading is listed at the time that was written, or else refused for its year" {
+  date = each("0000-01-01", "0000-01-02", "1800-01-01", "2027-01-05", "9999-12-30", "9999-12-31")
+  written = "{date} {each("00:00:00", "12:00:00", "23:59:59")}"
+  offset = each("", "Z", "-06:00", "+09:00")
+  kitchen = tzdata.load(each("America/Chicago", "Asia/Tokyo", "UTC"))
+  batches = log_file.parse("batch,time,temperature\nsoup,{written}{offset},70\n", kitchen) catch e {
+    expect date is "0000-01-01" | "9999-12-31"
+    expect e.message.ends_with("is outside the years 0 to 9999")
+    return
+  }
+
+  entry = batches[0].entries[0]
+  expect clock(entry.reading.time, entry.utc_offset).starts_with(written)
 }
