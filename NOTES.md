@@ -44,5 +44,6 @@ Each is settled for now on the side that fails a batch, unless it says otherwise
   is refused, and so is a time that has no minutes or is finer than a microsecond.
 - `--zone` refuses CET, EET, EST, GMT, HST and MST, since the places that use each of them change
   their clocks differently, and the wrong one could hide an hour.
+- A time that falls outside the years 0 to 9999 in UTC is refused.
 - A temperature below -459.67 or above 1,000,000 is refused, which catches a failed probe's -999.
 - A file with no stages or no readings is refused.

@@ -82,5 +82,4 @@ with a second-by-second model, as is its exit code. The drawn logs have fraction
 degrees, duplicates, rewarming, mixed batches and a change of the clocks, but last under a minute.
 Longer ones are tried by examples, and the built program is run on a million readings.
 
-**Checked at run time,** by stopping the program: that a row has the three cells that were asked for,
-and that a time zone doesn't move a time by thousands of years.
+**Checked at run time,** by stopping the program: that a row has the three cells that were asked for.

@@ -5,8 +5,8 @@
 pub type Degrees = Decimal(6)
 pub type Temperature = Degrees where -459.67 <= it <= 1_000_000
 
-// A moment in the years 0 to 9999, give or take a time zone. A Moment's arithmetic is clamped at
-// the ends of its range, and this keeps well clear of them.
+// Wide enough for the years 0 to 9999. A Moment's arithmetic is clamped at the ends of its range,
+// and this keeps well clear of them.
 pub type Time = Moment where -(1 << 58) <= it.micros() <= 1 << 58
 
 // Food that went from `warm` at `since` to `cool` at `until`.

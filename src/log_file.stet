@@ -4,6 +4,10 @@ import ./crossing { Time }
 import ./curve { Reading }
 import ./sheet { BadInput, Row }
 
+// The report can't show a moment outside these.
+const year_0 = Moment.from_seconds(-62_167_219_200)
+const year_10000 = Moment.from_seconds(253_402_300_800)
+
 // A reading, with what the report needs to show it as it was logged.
 pub data Entry { reading: Reading, line: Int, utc_offset: OffsetSeconds }
 
@@ -50,10 +54,8 @@ fn parse_time(row: Row, cell: Str, kitchen: Zone?) -> (Time, OffsetSeconds) {
     "has no UTC offset, so name the kitchen's time zone, as in --zone America/Chicago",
   )
   match parsed.moment_in(local) {
-    :unique(moment) => {
-      time = Time.of(moment) else panic("a zone moves a four-digit year by a week at most")
-      (time, local.offset_at(moment).seconds)
-    }
+    :unique(moment) if year_0 <= moment < year_10000 => (moment, local.offset_at(moment).seconds)
+    :unique(_) => fail row.bad_cell(cell, "is outside the years 0 to 9999")
     :ambiguous(first, second) => {
       choices = "{local.format("%:z", first)} or {local.format("%:z", second)}"
       fail row.bad_cell(cell, "came twice as the clocks went back, so add {choices} to it")
