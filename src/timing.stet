@@ -23,6 +23,17 @@ pub fn measure(curve: Curve, start: Temperature, target: Temperature) -> Timing 
     result.elapsed == until - since
   }
 
+  // If the log misses an end, no time from outside the log is counted.
+  spec first = curve.points[0].time
+  spec last = curve.points[curve.points.size - 1].time
+  claim match (result.start, result.finish) {
+    (:at(_), :at(_)) => true
+    (:at(since), :after_log) => result.elapsed == last - since
+    (:before_log, :at(until)) => result.elapsed == until - first
+    (:before_log, :after_log) => result.elapsed == last - first
+    else => result.elapsed == 0s
+  }
+
   // The time covers every stretch from being down to the start to being still above the target.
   claim every early in curve.points {
     every late in curve.points {
