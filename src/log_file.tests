@@ -100,6 +100,11 @@ test "stray quotes can't hide a reading after a line that ends in CR alone" {
   expect parse(log, none) fails BadInput { line: some(2), .. }
 }
 
+test "a row that stops at a stray quote can't take a later row's temperature" {
+  log = "batch,time,note,temperature\nsoup,2027-01-05T15:00Z,\"\nsoup,2027-01-05T19:00Z,\",40\n"
+  expect parse(log, none) fails BadInput { line: some(2), .. }
+}
+
 test "a note may have commas or several lines" {
   note = each("iced, stirred, split, covered", "iced, stirred,\nand covered", "2 pans,\nshelf 3")
   log = "batch,time,temperature,note\nsoup,2027-01-05T15:00Z,70,\"{note}\"\n"
