@@ -7,7 +7,8 @@ const wanted: List<Text> = ["batch", "time", "temperature"]
 data Typed { text: Text, rows: List<List<Text>> }
 
 // Types a sheet as a person might, who doesn't know what a quote means to CSV. The other columns
-// are anywhere, they often have a stray quote, and a row may leave off those at its end.
+// are anywhere, they often have a stray quote, and a row may leave off those at its end. One
+// row may stop anywhere, and then isn't among `rows` unless it has all the wanted cells.
 fn draw_typed(edit rng: Rng) -> Typed {
   var columns = copy wanted
   for other in ["note", "by", "pan", "shelf", "probe", "action"].first_items(rng.between(0, 6)) {
@@ -15,6 +16,7 @@ fn draw_typed(edit rng: Rng) -> Typed {
   }
 
   var text = "", rows = List<List<Text>>()
+  unfinished = rng.between(1, 8)
   for line in 0..rng.between(3, 5) {
     row: List<Text> = if line == 0 { wanted } else { ["soup", "2027-01-05 1{line}:00", "9{line}"] }
     var cells = columns.map(column => {
@@ -23,8 +25,9 @@ fn draw_typed(edit rng: Rng) -> Typed {
 
     needed = columns.find_last_where(column => wanted.has(column)) else panic("they're all there")
     if rng.chance(0.4) { cells.truncate(rng.between(needed + 1, cells.size)) }
+    if line == unfinished { cells.truncate(rng.between(1, cells.size)) }
     text.add(cells.join(",") + pick(edit rng, ["\n", "\n", "\n", "\r\n", "\r\n", "\n\n", "\r"]))
-    if line > 0 { rows.push(row) }
+    if line > 0 and cells.size > needed { rows.push(row) }
   }
 
   Typed { text, rows }
@@ -54,7 +57,7 @@ fn rows_of(text: Str) -> List<List<Text>> {
 // Most are refused, so it takes many sheets to find one that's wrongly accepted.
 test "every row that was typed is read, or else the sheet is refused" {
   var rng = random.new(1), accepted = 0
-  for _ in 0..30_000 {
+  for _ in 0..50_000 {
     typed = draw_typed(edit rng)
     rows = rows_of(typed.text) catch _ { continue }
     expect (typed.text, rows) == (typed.text, typed.rows)
