@@ -38,8 +38,9 @@ Each is settled for now on the side that fails a batch, unless it says otherwise
 - Batch names are compared exactly, apart from spaces around them, so "Soup" and "soup" are two.
 - Headings may be in any order and case. Other columns and empty rows are passed over.
 - Stray quotes, such as ditto marks, would hide the rows between them. So a cell with a line break
-  is refused if it has a whole row's commas, or if two of its row's lines each have digits in two
-  places with a comma between. Among the headings, one such line is enough.
+  is refused if it has a whole row's commas, or a comma and a part that's just a number or a time.
+  It's also refused if two of its row's lines each have digits on both sides of a comma, or among
+  the headings if one line does.
 - Nothing that's read is rounded in a batch's favor. A temperature with more than 6 decimal places
   is refused, and so is a time that has no minutes or is finer than a microsecond.
 - `--zone` refuses CET, EET, EST, GMT, HST and MST, since the places that use each of them change

@@ -4,7 +4,7 @@ import unicode
 import ./crossing { Degrees, Temperature }
 
 const line_breaks = ascii_set("\r\n")
-const digits = ascii_set("0123456789")
+const cell_ends = ascii_set(",\r\n")
 
 pub data BadInput { line: Int?, message: Text }
 
@@ -35,24 +35,33 @@ pub fn each_row(text: Str, columns: [Str], handle: fn(Row) fails BadInput) {
   }
 }
 
-// To CSV, two stray quotes, such as ditto marks, make one cell of all that's between them. That
-// cell has a line break. It also has a whole row's commas, unless some rows leave off their last
-// cells, and then what shows it is that more than `own_rows` of the lines look like rows.
+// To CSV, two stray quotes, such as ditto marks, make one cell of all that's between them. If the
+// rows that they join are short, little may be in that cell, so the lines are looked at as well.
 fn refuse_hidden_rows(cells: [Text], line: Int, own_rows: Int) {
   if not cells.any(has_line_break) { return }
 
-  if cells.any(cell => has_line_break(cell) and cell.count(",") >= cells.size - 1)
+  if cells.any(cell => has_line_break(cell) and holds_other_cells(cell, cells.size))
       or cells.join(",").split_in(line_breaks).count(looks_like_row) > own_rows {
     fail BadInput { line, message: "a quote here runs on into a later line, and may hide a row" }
   }
 }
 
-fn has_line_break(cell: Str) -> Bool { cell.find_in(line_breaks) is not none }
+fn has_line_break(text: Str) -> Bool { text.find_in(line_breaks) is not none }
+
+fn has_digit(text: Str) -> Bool { text.bytes.any(byte => byte.is_digit()) }
+
+// It has a whole row's commas, or else a comma and a part that's just a number or a time.
+fn holds_other_cells(cell: Str, row_size: Int) -> Bool {
+  cell.count(",") >= row_size - 1
+    or (cell.has(',') and cell.split_in(cell_ends).any(is_number_or_time))
+}
+
+fn is_number_or_time(text: Str) -> Bool {
+  has_digit(text) and text.bytes.all(byte => byte.is_digit() or " +-.:TtZz".has(byte))
+}
 
 // A reading has digits in its time and its temperature, and a stage has them in all three cells.
-fn looks_like_row(line: Str) -> Bool {
-  line.split(',').list().count(cell => cell.find_in(digits) is not none) >= 2
-}
+fn looks_like_row(line: Str) -> Bool { line.split_in(cell_ends).count(has_digit) >= 2 }
 
 // Describes what's wrong with one of this row's cells.
 pub fn Row.bad_cell(self, cell: Str, problem: Str) -> BadInput {

@@ -2,13 +2,12 @@ import random { Rng }
 
 const wanted: List<Text> = ["batch", "time", "temperature"]
 
-// Each line of `text` after the headings was typed as a row, with these cells in the wanted
-// columns.
+// `rows` has the wanted cells of each complete row that was typed into `text`.
 data Typed { text: Text, rows: List<List<Text>> }
 
 // Types a sheet as a person might, who doesn't know what a quote means to CSV. The other columns
 // are anywhere, they often have a stray quote, and a row may leave off those at its end. One
-// row may stop anywhere, and then isn't among `rows` unless it has all the wanted cells.
+// row may stop anywhere.
 fn draw_typed(edit rng: Rng) -> Typed {
   var columns = copy wanted
   for other in ["note", "by", "pan", "shelf", "probe", "action"].first_items(rng.between(0, 6)) {
