@@ -5,9 +5,10 @@ Each is settled for now on the side that fails a batch, unless it says otherwise
 
 - **Does reheating restart the clock?** Here it doesn't. A stage runs from the first time the food
   falls to its starting temperature, so a batch that was reheated and cooled again needs a new name.
-- **What if a log begins below a stage's starting temperature?** Here the batch is unproven, even if
-  the food gets hotter later, since cooling may have begun before the log did. So leave the readings
-  from cooking out of the log.
+- **What if a log begins below a stage's starting temperature?** Here the batch fails, even if the
+  food gets hotter later, since cooling may have begun before the log did. It's timed from its first
+  reading, and is too slow if that's over, or else unproven. So leave the readings from cooking out
+  of the log.
 - **When does "during cooling" begin and end?** Here it runs from the last reading before the food
   falls to the highest starting temperature, to the reading from which it stays at or below the
   lowest target. Gaps in hot holding before that, or in cold storage after it, fail nothing.
@@ -16,6 +17,16 @@ Each is settled for now on the side that fails a batch, unless it says otherwise
 - **May rounding fail a batch that was just in time?** Here it may, since the spec has rounding
   lengthen the time, and rule 7 is judged on the rounded times. That adds under two seconds. Even
   readings exactly at both thresholds, at 14:00:00.5 and 16:00:00.5, are timed as 2h 1s.
+- **Are "soup" and "Soup" one batch?** Here they're two, and so are names that look the same but
+  have an accent typed differently. This can favor a batch: if its warm reading is under the other
+  name, it passes, and the other name fails. The alternative is to merge such names, or refuse them.
+- **Should an implausibly cold reading be refused?** Here it's believed, which can favor a batch. A
+  failed probe's -196.6 passes as cold food, and so does a last line that was cut short from 75 to 7.
+  The alternatives are a lowest believable temperature, given by the user, and requiring a final
+  line break, which some spreadsheets leave out.
+- **May a note have several lines?** Here it may, unless it looks as if stray quotes joined two rows
+  (see below). That refuses some honest notes. It can also miss a row that stops before any number,
+  whose batch name then goes to the next row. Refusing every line break in a cell would be exact.
 
 ## Rules that must always hold
 1. Food that took longer than a stage allows never passes.
@@ -35,8 +46,9 @@ Each is settled for now on the side that fails a batch, unless it says otherwise
 - A log that misses a stage's start or finish is too slow if the part it covers is already over.
 - Readings at one time are listed warmest first. That one is noted as "back above" a target if any
   reading at the time before was at or below it.
-- Batch names are compared exactly, apart from spaces around them, so "Soup" and "soup" are two.
-- Headings may be in any order and case. Other columns and empty rows are passed over.
+- Spaces around a cell are dropped, including those around a batch's name.
+- Headings may be in any order and case, but no two may be the same. Other columns and empty rows
+  are passed over. Any other row needs a cell for each heading, so a line of spaces is refused.
 - Stray quotes, such as ditto marks, would hide the rows between them. So a cell with a line break
   is refused if it has a whole row's commas, or a comma and a part that's just a number or a time.
   It's also refused if two of its row's lines each have digits on both sides of a comma, or among

@@ -58,7 +58,7 @@ one reading to the next, through any choice of readings that share a time.
 - A batch that passes begins at or above every starting temperature, and ends at or below every target.
 - Each start and finish is the line's crossing, rounded outward to a whole second. A start is never
   after the line is down to its temperature, and a finish is after every moment above its target.
-- A stage's time is never negative.
+- A stage's time is never negative. If the log misses an end, it's just the part that the log covers.
 - Sorting the readings and merging duplicates keeps the coldest and the warmest at each moment.
 - The gaps that are found are exactly those that are too wide during cooling, each once and in order.
   A stage is marked with a gap exactly when one falls in that stage.
@@ -68,18 +68,20 @@ one reading to the next, through any choice of readings that share a time.
   finishes each with two seconds to spare. Any closer than that, rounding may fail it.
 - The report has one section for each batch, in order, made from the audit of all of its readings.
 - Once the report is written, the exit code is 0 if every batch passed, and 1 if not. It's 2 if
-  reading the files fails, and 3 if writing the report does, though a closed pipe ends it with 141.
+  reading the files fails, and 3 if writing the report does, unless a closed pipe ends it first.
 - No index, sum or requirement in this program's own code can fail. That leaves out its libraries,
   and running out of memory.
 
 **The proofs stop** at the text on either side. These are only tested:
-- Reading the command line, the files and their times, refusing bad input, and gathering every row
-  into its batch.
+- Reading the command line, the files and their times, refusing bad input, gathering every row
+  into its batch, and handing the limits on as they were given.
 - The words and numbers in the report: the printed verdicts, times, readings, gaps and final counts.
+- That a wrong command line exits with 2, and a closed pipe with 141.
 
-For those, the command is run on drawn files, and all that it prints, apart from padding, is compared
-with a second-by-second model, as is its exit code. The drawn logs have fractions of seconds and of
-degrees, duplicates, rewarming, mixed batches and a change of the clocks, but last under a minute.
-Longer ones are tried by examples, and the built program is run on a million readings.
+For the first two, the command is run on drawn files, and all that it prints, apart from padding, is
+compared with a second-by-second model, as is its exit code. The drawn logs have fractions of
+seconds and of degrees, duplicates, rewarming, mixed batches and a change of the clocks, but last
+under a minute. Longer ones are tried by examples, and the built program is run on a million
+readings. Drawn sheets with stray quotes and short rows have to be read in full or refused.
 
 **Checked at run time,** by stopping the program: that a row has the three cells that were asked for.
