@@ -51,7 +51,7 @@ fn has_line_break(text: Str) -> Bool { text.find_in(line_breaks) is not none }
 fn has_digit(text: Str) -> Bool { text.bytes.any(byte => byte.is_digit()) }
 
 // It has a whole row's commas, or else a comma and a part that's just a number or a time.
-fn holds_other_cells(cell: Str, row_size: Int) -> Bool {
+fn holds_other_cells(cell: Str, row_size: Size) -> Bool {
   cell.count(",") >= row_size - 1
     or (cell.has(',') and cell.split_in(cell_ends).any(is_number_or_time))
 }
