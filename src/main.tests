@@ -22,6 +22,11 @@ fn refused(message: Str) -> CommandResult {
   CommandResult { exit_code: 2, stderr: "cooling-audit: {message}\n" }
 }
 
+fn too_cold(line: Int, reading: Str, coldest: Str) -> Text {
+  "log.csv, line {line}: \"{reading}\" isn't a possible temperature: "
+    + "it's below --coldest, which is {coldest}"
+}
+
 test "the example prints its report, and exits with 1 for its failures" with scenarios {
   with_tool(() => {
     expect run_command(usual) == CommandResult { exit_code: 1, stdout: example_report.utf8_lossy() }
@@ -139,6 +144,17 @@ test "bad input is refused before anything is reported" with scenarios {
       == refused("lost.csv: no such file or folder")
     expect run_command("log.csv --stages stages.csv --max-gap 1h --zone Mars")
       == refused("--zone isn't the name of a time zone, such as America/Chicago or UTC")
+  })
+}
+
+// A logger writes this when its probe is unplugged.
+test "a failed probe doesn't count as cold food" with scenarios {
+  with_tool(() => {
+    expect run_on([
+      "soup,2027-01-05 14:00,140",
+      "soup,2027-01-05 15:00,110",
+      "soup,2027-01-05 16:00,-196.6",
+    ]) == refused(too_cold(4, "-196.6", "-100"))
   })
 }
 
