@@ -7,10 +7,17 @@ import ./drawn { draw_limits, draw_readings }
 import ./model { Outcome, StageOutcome, modeled }
 
 // In `report`, the words of a line have one space between them.
-pub data Case { arguments: Text, stages_csv: Text, log_csv: Text, report: Text, exit_code: Int }
+pub data Case {
+  arguments: Text,
+  stages_csv: Text,
+  log_csv: Text,
+  rows: List<Row>,
+  report: Text,
+  exit_code: Int,
+}
 
 // A row of the log, whose time is written `offset` ahead of UTC.
-data Row { batch: Text, reading: Reading, offset: Duration = 0s, line: Int = 0 }
+pub data Row { batch: Text, reading: Reading, offset: Duration = 0s, line: Int = 0 }
 
 // Every log is within a minute of 08:00 UTC on 2027-03-14, when Chicago's clocks go forward.
 fn midnight() -> Moment { Moment.from_seconds(1_804_982_400) }
@@ -40,6 +47,7 @@ pub fn draw_case(edit rng: Rng) -> Case {
     arguments: "log.csv --stages stages.csv --max-gap {max_gap} --zone America/Chicago",
     stages_csv: "start,target,allowed\n{stage_lines.join("")}",
     log_csv,
+    rows,
     report,
     exit_code,
   }
@@ -180,7 +188,7 @@ fn note_on(row: Row, before: Row, stages: [Stage]) -> Text {
   passed.map(units => "back above {number(units)}").join(", ")
 }
 
-fn number(millionths: Int) -> Text {
+pub fn number(millionths: Int) -> Text {
   size = millionths.abs()
   var text =
     "{if millionths < 0 { "-" } else { "" }}{size / 1_000_000}.{(size % 1_000_000).zero_pad(6)}"

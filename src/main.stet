@@ -7,6 +7,7 @@ import system
 import tzdata
 import zone { Zone }
 import ./audit { Audit, Limits, Verdict, audit }
+import ./crossing { Temperature }
 import ./log_file { Batch }
 import ./report
 import ./sheet { BadInput }
@@ -22,14 +23,15 @@ type MaxGap = Duration where it > 0s, "has to be longer than zero"
 // Checks cooked-food temperature logs against staged cooling limits. Exits with 0 if every batch
 // passes, with 1 if any fails, and with 2 if the input can't be used.
 data Options {
-  log: cli.File,     // CSV with the columns batch, time and temperature
+  log: cli.File,  // CSV with the columns batch, time and temperature
   stages: cli.File,  // CSV with the columns start, target and allowed
-  max_gap: MaxGap,   // the longest acceptable time between readings, such as 30m
-  zone: Text?,       // the time zone of times with no UTC offset, such as America/Chicago
+  max_gap: MaxGap,  // the longest acceptable time between readings, such as 30m
+  zone: Text?,  // the time zone of times with no UTC offset, such as America/Chicago
+  coldest: Temperature = -100,  // the lowest reading to believe, in the log's own scale
 }
 
 Options is cli.Cli {
-  log as "LOG", stages as "--stages FILE", zone as "--zone NAME"
+  log as "LOG", stages as "--stages FILE", zone as "--zone NAME", coldest as "--coldest TEMP"
 }
 
 type Refusal { message: Text }
@@ -116,6 +118,15 @@ fn main() -> u8 {
   claim cli.read<Options> failed _ or load_inputs failed _ or print_audits called
   claim before print_audits(batches, limits) {
     any load_inputs(_) returned inputs { inputs == (limits, batches) }
+  }
+
+  // No verdict rests on a reading that's colder than the user said to believe.
+  claim before print_audits(batches, _) {
+    any cli.read<Options> returned options {
+      every batch in batches {
+        every entry in batch.entries { entry.reading.temperature >= options.coldest }
+      }
+    }
   }
 
   // The exit codes are written out, since scripts rely on these numbers.

@@ -1,7 +1,7 @@
 // These tests run the real main on a simulated machine.
 import random
 import server/scenarios { CommandResult, run_command, start_command, write_file }
-import ./drawn_files { draw_case }
+import ./drawn_files { draw_case, number }
 
 const stages: [u8] = embed "../examples/stages.csv"
 const example_log: [u8] = embed "../examples/log.csv"
@@ -155,6 +155,25 @@ test "a failed probe doesn't count as cold food" with scenarios {
       "soup,2027-01-05 15:00,110",
       "soup,2027-01-05 16:00,-196.6",
     ]) == refused(too_cold(4, "-196.6", "-100"))
+  })
+}
+
+// The limit is at one of the readings or the least step away, and often above a stage's target.
+test "a log is refused just when a reading is below --coldest" (seed: u64) with scenarios {
+  var rng = random.new(seed)
+  drawn = draw_case(edit rng)
+  in_order = drawn.rows.map(row => row.reading.temperature.units).sorted()
+  coldest =
+    in_order[if rng.chance(0.7) { 0 } else { rng.below(in_order.size) }] + rng.between(-1, 1)
+  with_tool(() => {
+    write_file("stages.csv", drawn.stages_csv)
+    write_file("log.csv", drawn.log_csv)
+    expect run_command("{drawn.arguments} --coldest {number(coldest)}")
+      == if drawn.rows.first_where(row => row.reading.temperature.units < coldest) is some(row) {
+        refused(too_cold(row.line, number(row.reading.temperature.units), number(coldest)))
+      } else {
+        run_command(drawn.arguments)
+      }
   })
 }
 
