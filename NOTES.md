@@ -20,10 +20,6 @@ Each is settled for now on the side that fails a batch, unless it says otherwise
 - **Are "soup" and "Soup" one batch?** Here they're two, and so are names that look the same but
   have an accent typed differently. This can favor a batch: if its warm reading is under the other
   name, it passes, and the other name fails. The alternative is to merge such names, or refuse them.
-- **Should an implausibly cold reading be refused?** Here it's believed, which can favor a batch. A
-  failed probe's -196.6 passes as cold food, and so does a last line that was cut short from 75 to 7.
-  The alternatives are a lowest believable temperature, given by the user, and requiring a final
-  line break, which some spreadsheets leave out.
 - **May a note have several lines?** Here it may, unless it looks as if stray quotes joined two rows
   (see below). That refuses some honest notes. It can also miss a row that stops before any number,
   whose batch name then goes to the next row. Refusing every line break in a cell would be exact.
@@ -36,6 +32,7 @@ Each is settled for now on the side that fails a batch, unless it says otherwise
 5. A batch passes only if its log shows the start and the finish of every stage.
 6. No reading is ignored, and readings that disagree never count in the batch's favor.
 7. A batch that met every limit, with readings to show it, passes.
+8. No verdict rests on a reading colder than `--coldest`.
 
 ## Other rules that a user would notice
 - A stage may take exactly the time allowed, and a gap may be exactly as wide as the limit.
@@ -58,5 +55,7 @@ Each is settled for now on the side that fails a batch, unless it says otherwise
 - `--zone` refuses CET, EET, EST, GMT, HST and MST, since the places that use each of them change
   their clocks differently, and the wrong one could hide an hour.
 - A time that falls outside the years 0 to 9999 in UTC is refused.
-- A temperature below -459.67 or above 1,000,000 is refused, which catches a failed probe's -999.
+- A temperature below -459.67 or above 1,000,000 is refused, in either file or as `--coldest`.
+- `--coldest` applies to readings alone, so a stage may go below it. It isn't in the report.
+- A file's final line break is optional.
 - A file with no stages or no readings is refused.

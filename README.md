@@ -28,7 +28,8 @@ if every batch passes, 1 if any fails, 2 if the input can't be used, and 3 if th
 written. One bad row stops the whole audit, with a message that gives its line.
 
 ## Input
-Both files are UTF-8 CSV. Use Fahrenheit or Celsius, but the same in both. No limit is built in.
+Both files are UTF-8 CSV. Use Fahrenheit or Celsius, but the same in both. No cooling limit is
+built in.
 
 | Stages | Log, with rows in any order |
 |-|-|
@@ -39,6 +40,10 @@ Both files are UTF-8 CSV. Use Fahrenheit or Celsius, but the same in both. No li
 `--max-gap` is the longest acceptable time between readings. A time with no UTC offset needs
 `--zone`, so that a change of the clocks can't hide an hour, and a local time that came twice or was
 skipped is refused. A batch's log should cover one cooling, and begin while the food is still hot.
+
+`--coldest` is the lowest reading to believe, in the log's own scale, and is -100 if left out. A log
+with a colder one, such as an unplugged probe's -196.6, is refused. A wrong reading at or above
+`--coldest` is believed, so set it close: `--coldest 25` also catches a 75 that was cut short to 7.
 
 ## How a batch is judged
 - A stage starts the **first** time the food is down to its starting temperature, and finishes the
@@ -66,6 +71,7 @@ one reading to the next, through any choice of readings that share a time.
   passes if every stage starts and finishes within the log and in time, and is otherwise unproven.
 - A batch does pass if it has no such gap, its log shows both ends of every stage, and the line
   finishes each with two seconds to spare. Any closer than that, rounding may fail it.
+- No batch is audited if any reading is below the `--coldest` that was read from the command line.
 - The report has one section for each batch, in order, made from the audit of all of its readings.
 - Once the report is written, the exit code is 0 if every batch passed, and 1 if not. It's 2 if
   reading the files fails, and 3 if writing the report does, unless a closed pipe ends it first.
@@ -74,7 +80,7 @@ one reading to the next, through any choice of readings that share a time.
 
 **The proofs stop** at the text on either side. These are only tested:
 - Reading the command line, the files and their times, refusing bad input, gathering every row
-  into its batch, and handing the limits on as they were given.
+  into its batch, and handing the stages and `--max-gap` on as they were given.
 - The words and numbers in the report: the printed verdicts, times, readings, gaps and final counts.
 - That a wrong command line exits with 2, and a closed pipe with 141.
 

@@ -1,8 +1,9 @@
 // Reads the temperature log, from a CSV file with the columns batch, time and temperature.
 import zone { OffsetSeconds, Zone }
-import ./crossing { Time }
+import ./crossing { Degrees, Temperature, Time }
 import ./curve { Reading }
 import ./sheet { BadInput, Row }
+import ./wording { degrees }
 
 // The report can't show a moment outside these.
 const year_0 = Moment.from_seconds(-62_167_219_200)
@@ -14,10 +15,18 @@ pub data Entry { reading: Reading, line: Int, utc_offset: OffsetSeconds }
 pub data Batch { name: Text, entries: List<Entry> } where entries.size > 0
 
 // Batches come in the order of their first rows. `kitchen` is the zone of times with no offset.
-pub fn parse(text: Str, kitchen: Zone?) -> List<Batch> {
+pub fn parse(text: Str, kitchen: Zone?, coldest: Temperature) -> List<Batch> {
+  claim if succeeds {
+    every batch in result {
+      every entry in batch.entries { entry.reading.temperature >= coldest }
+    }
+  }
+
   var entries_by_name = Map<Text, List<Entry>>()
   sheet.each_row(text, ["batch", "time", "temperature"], row => {
-    invariant every _, entries in entries_by_name { entries.size > 0 }
+    invariant every _, entries in entries_by_name {
+      entries.size > 0 and every entry in entries { entry.reading.temperature >= coldest }
+    }
 
     [name, time_cell, temperature_cell] = row.cells else panic("three columns were asked for")
     if name.is_empty() {
@@ -25,7 +34,7 @@ pub fn parse(text: Str, kitchen: Zone?) -> List<Batch> {
     }
 
     (time, utc_offset) = parse_time(row, time_cell, kitchen)
-    reading = Reading { time, temperature: row.temperature(temperature_cell) }
+    reading = Reading { time, temperature: parse_temperature(row, temperature_cell, coldest) }
     entries_by_name.get_or_insert(name, []).push(Entry { reading, line: row.line, utc_offset })
   })
 
@@ -35,6 +44,18 @@ pub fn parse(text: Str, kitchen: Zone?) -> List<Batch> {
   }
 
   entries_by_name.map((name, entries) => Batch { name, entries })
+}
+
+// `coldest` is checked before a temperature's own range, so that -999 is told of --coldest too.
+fn parse_temperature(row: Row, cell: Str, coldest: Temperature) -> Temperature {
+  if Degrees.read(cell) is some(logged) and logged < coldest {
+    fail row.bad_cell(
+      cell,
+      "isn't a possible temperature: it's below --coldest, which is {degrees(coldest)}",
+    )
+  }
+
+  row.temperature(cell)
 }
 
 // Returns the moment and its offset from UTC. It refuses what it would have to guess or round,

@@ -7,14 +7,14 @@ fn chicago() -> Zone { tzdata.load("America/Chicago") else panic("that's a zone"
 
 // The time in UTC and its offset in minutes, or else what's wrong with it.
 fn time_of(cell: Str, kitchen: Zone? = none) -> Text {
-  batches = parse("{heading}soup,{cell},70\n", kitchen) catch e { return e.message }
+  batches = parse("{heading}soup,{cell},70\n", kitchen, -100) catch e { return e.message }
   entry = batches[0].entries[0]
   "{time.format(entry.reading.time)} {entry.utc_offset / 60}"
 }
 
 test "rows are gathered by the exact name of their batch" {
   rows = ["soup", "rice", " soup ", "Soup"].map(name => "{name},2027-01-05T14:00Z,70")
-  batches = parse(heading + rows.join("\n"), none)
+  batches = parse(heading + rows.join("\n"), none, -100)
   expect batches.map(batch => "{batch.name} {batch.entries.map(entry => entry.line)}")
     == ["soup [2, 4]", "rice [3]", "Soup [5]"]
 }
@@ -62,12 +62,15 @@ test "a time that can't be kept exactly is refused" {
 }
 
 test "a bad row is refused, and not skipped" {
-  expect parse("{heading},2027-01-05T14:00Z,70\n", none) fails BadInput {
+  expect parse("{heading},2027-01-05T14:00Z,70\n", none, -100) fails BadInput {
     line: some(2),
     message: "the batch has no name",
   }
 
-  expect parse("{heading}\nsoup,2027-01-05T14:00Z,\n", none) fails BadInput { line: some(3), .. }
+  expect parse("{heading}\nsoup,2027-01-05T14:00Z,\n", none, -100) fails BadInput {
+    line: some(3),
+    ..,
+  }
 }
 
 // To CSV, two ditto marks are one quoted cell, and the row between them is its text.
@@ -77,7 +80,7 @@ test "stray quotes can't hide a reading" {
     "by,batch,time,temperature\n\",soup,2027-01-05T15:00Z,90\r\n\",soup,2027-01-05T17:00Z,70\n",
     "batch,time,temperature\n\",2027-01-05T15:00Z,90\n\",2027-01-05T17:00Z,70\n",
   )
-  expect parse(log, none) fails BadInput {
+  expect parse(log, none, -100) fails BadInput {
     line: some(2),
     message: "a quote here runs on into a later line, and may hide a row",
   }
@@ -85,32 +88,32 @@ test "stray quotes can't hide a reading" {
 
 test "a stray quote among the headings can't hide a reading" {
   log = "batch,time,temperature,\"\nsoup,2027-01-05T15:00Z,90,\"\nsoup,2027-01-05T17:00Z,70,\n"
-  expect parse(log, none) fails BadInput { line: some(1), .. }
+  expect parse(log, none, -100) fails BadInput { line: some(1), .. }
 }
 
 test "stray quotes can't hide a reading whose row leaves off its last cells" {
   log = "batch,time,temperature,note,by\n"
     + "soup,2027-01-05T15:00Z,40,,\"\n"
     + "soup,2027-01-05T17:00Z,90,\"\n"
-  expect parse(log, none) fails BadInput { line: some(2), .. }
+  expect parse(log, none, -100) fails BadInput { line: some(2), .. }
 }
 
 test "stray quotes can't hide a reading after a line that ends in CR alone" {
   log = "batch,time,temperature,by\nsoup,2027-01-05T15:00Z,40,\"\rsoup,2027-01-05T17:00Z,90,\"\n"
-  expect parse(log, none) fails BadInput { line: some(2), .. }
+  expect parse(log, none, -100) fails BadInput { line: some(2), .. }
 }
 
 test "a row that stops at a stray quote can't take a later row's temperature" {
   log = "batch,time,note,temperature\nsoup,2027-01-05T15:00Z,\"\nsoup,2027-01-05T19:00Z,\",40\n"
-  expect parse(log, none) fails BadInput { line: some(2), .. }
+  expect parse(log, none, -100) fails BadInput { line: some(2), .. }
 }
 
 test "a note may have commas or several lines" {
   note = each("iced, stirred, split, covered", "iced, stirred,\nand covered", "2 pans,\nshelf 3")
   log = "batch,time,temperature,note\nsoup,2027-01-05T15:00Z,70,\"{note}\"\n"
-  expect parse(log, none)[0].entries.size == 1
+  expect parse(log, none, -100)[0].entries.size == 1
 }
 
 test "a log without readings is refused" {
-  expect parse(heading, none) fails BadInput { line: none, message: "there are no readings" }
+  expect parse(heading, none, -100) fails BadInput { line: none, message: "there are no readings" }
 }

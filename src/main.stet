@@ -61,7 +61,7 @@ fn load<T: Owned>(file: cli.File, parse: fn(Str) -> T fails BadInput) -> T {
 fn load_inputs(options: Options) -> (Limits, List<Batch>) {
   kitchen = if options.zone is some(name) { some(load_zone(name)) } else { none }
   stages = load(options.stages, stages_file.parse)
-  batches = load(options.log, text => log_file.parse(text, kitchen))
+  batches = load(options.log, text => log_file.parse(text, kitchen, options.coldest))
   (Limits { stages, max_gap: options.max_gap }, batches)
 }
 

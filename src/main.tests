@@ -13,9 +13,9 @@ fn with_tool(scene: fn()) {
   scenarios.run(main, autostart: false, files: files, scene)
 }
 
-fn run_on(rows: [Str]) -> CommandResult {
+fn run_on(rows: [Str], more_options: Str = "") -> CommandResult {
   write_file("log.csv", "batch,time,temperature\n{rows.join("\n")}\n")
-  run_command(usual)
+  run_command("{usual} {more_options}")
 }
 
 fn refused(message: Str) -> CommandResult {
@@ -136,7 +136,9 @@ test "a batch's name can't forge a line of the report" with scenarios {
 test "bad input is refused before anything is reported" with scenarios {
   with_tool(() => {
     expect run_on(["soup,2027-01-05 14:00,135", "soup,2027-01-05 15:00,-999"])
-      == refused(`log.csv, line 3: "-999" isn't a possible temperature`)
+      == refused(too_cold(3, "-999", "-100"))
+    expect run_on(["soup,2027-01-05 14:00,1000001"])
+      == refused(`log.csv, line 2: "1000001" isn't a possible temperature`)
     expect run_on([]) == refused("log.csv: there are no readings")
     expect run_command("log.csv --stages log.csv --max-gap 1h")
       == refused("log.csv: the first row has no heading called start")
@@ -155,6 +157,37 @@ test "a failed probe doesn't count as cold food" with scenarios {
       "soup,2027-01-05 15:00,110",
       "soup,2027-01-05 16:00,-196.6",
     ]) == refused(too_cold(4, "-196.6", "-100"))
+  })
+}
+
+test "a last line that was cut short is refused if it's below --coldest" with scenarios {
+  with_tool(() => {
+    write_file(
+      "log.csv",
+      "batch,time,temperature\n"
+        + "soup,2027-01-05 14:00,140\nsoup,2027-01-05 15:00,100\nsoup,2027-01-05 16:00,7",
+    )
+    expect run_command("{usual} --coldest 25") == refused(too_cold(4, "7", "25"))
+  })
+}
+
+test "a reading exactly at --coldest is believed, and that's -100 if left out" with scenarios {
+  (option, coldest) = each(("", "-100"), ("--coldest -10", "-10"), ("--coldest=-0.5", "-0.5"))
+  cooled = ["soup,2027-01-05 14:00,140", "soup,2027-01-05 15:00,65", "soup,2027-01-05 16:00,35"]
+  below = if coldest.has('.') { "{coldest}00001" } else { "{coldest}.000001" }
+  with_tool(() => {
+    expect run_on(cooled + ["soup,2027-01-05 20:00,{coldest}"], option).exit_code == 0
+    expect run_on(cooled + ["soup,2027-01-05 20:00,{below}"], option)
+      == refused(too_cold(5, below, coldest))
+  })
+}
+
+test "--coldest has to be one temperature" with scenarios {
+  value = each("", "cold", "25F", "NaN", "25.0000001", "-459.670001", "1000001", "1 --coldest 2")
+  with_tool(() => {
+    result = run_command("{usual} --coldest {value}")
+    expect result.exit_code == 2 and result.stdout == ""
+    expect result.stderr.contains("--coldest") and not result.stderr.contains("log.csv")
   })
 }
 
@@ -220,7 +253,10 @@ test "damaged input gets a whole report or a refusal" (in_log: Bool, position: u
 
 test "the most distant times and temperatures are audited" with scenarios {
   with_tool(() => {
-    result = run_on(["soup,0000-01-01 00:00Z,1000000", "soup,9999-12-31 23:59:59.999999Z,-459.67"])
+    result = run_on(
+      ["soup,0000-01-01 00:00Z,1000000", "soup,9999-12-31 23:59:59.999999Z,-459.67"],
+      "--coldest -459.67",
+    )
     expect result.exit_code == 1
     expect result.stdout.contains("no reading for 87658199h 59m 59.999999s\n")
   })

@@ -6,7 +6,7 @@ import ./log_file
 
 fn timeline_of(rows: [Str]) -> Text {
   log = "batch,time,temperature\n" + rows.map(row => "soup,{row}\n").join("")
-  entries = log_file.parse(log, none)[0].entries
+  entries = log_file.parse(log, none, -100)[0].entries
   limits = Limits { stages: [Stage { start: 135, target: 70, allowed: 2h }], max_gap: 30m }
   table_of(entries, audit(entries.map(entry => entry.reading), limits))
 }
@@ -93,7 +93,8 @@ test "a reading is listed at the time that was written, or else refused for its 
   written = "{date} {each("00:00:00", "12:00:00", "23:59:59")}"
   offset = each("", "Z", "-06:00", "+09:00")
   kitchen = tzdata.load(each("America/Chicago", "Asia/Tokyo", "UTC"))
-  batches = log_file.parse("batch,time,temperature\nsoup,{written}{offset},70\n", kitchen) catch e {
+  log = "batch,time,temperature\nsoup,{written}{offset},70\n"
+  batches = log_file.parse(log, kitchen, -100) catch e {
     expect date is "0000-01-01" | "9999-12-31"
     expect e.message.ends_with("is outside the years 0 to 9999")
     return
