@@ -27,6 +27,11 @@ fn too_cold(line: Int, reading: Str, coldest: Str) -> Text {
     + "it's below --coldest, which is {coldest}"
 }
 
+fn look_alike(line: Int, name: Str, earlier_line: Int, earlier: Str) -> Text {
+  "log.csv, line {line}: \"{name}\" on line {line} and \"{earlier}\" on line {earlier_line} "
+    + "differ only in case, spaces or how an accent is encoded"
+}
+
 test "the example prints its report, and exits with 1 for its failures" with scenarios {
   with_tool(() => {
     expect run_command(usual) == CommandResult { exit_code: 1, stdout: example_report.utf8_lossy() }
@@ -207,6 +212,20 @@ test "a log is refused just when a reading is below --coldest" (seed: u64) with 
       } else {
         run_command(drawn.arguments)
       }
+  })
+}
+
+test "a warm reading isn't lost under a look-alike name" with scenarios {
+  (name, other) =
+    each(("soup", "Soup"), ("Pot 1", "pot1"), ("purée", "PURÉE"), ("purée 1", "PURE\u{301}E1"))
+  with_tool(() => {
+    expect run_on([
+      "{name},2027-01-05 14:00,140",
+      "{name},2027-01-05 15:00,68",
+      "{name},2027-01-05 16:00,50",
+      "{other},2027-01-05 16:30,90",
+      "{name},2027-01-05 17:00,40",
+    ]) == refused(look_alike(5, other, 2, name))
   })
 }
 
