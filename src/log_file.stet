@@ -1,4 +1,5 @@
 // Reads the temperature log, from a CSV file with the columns batch, time and temperature.
+import unicode
 import zone { OffsetSeconds, Zone }
 import ./crossing { Degrees, Temperature, Time }
 import ./curve { Reading }
@@ -13,6 +14,20 @@ const year_10000 = Moment.from_seconds(253_402_300_800)
 pub data Entry { reading: Reading, line: Int, utc_offset: OffsetSeconds }
 
 pub data Batch { name: Text, entries: List<Entry> } where entries.size > 0
+
+pub spec fn has_distinct_names(batches: [Batch]) -> Bool {
+  every j in 0..batches.size {
+    every i in 0..j { name_key(batches[i].name) != name_key(batches[j].name) }
+  }
+}
+
+// What's left of a name once case, spaces and the encoding of accents are set aside.
+fn name_key(name: Str) -> Text {
+  unicode.name_key(unicode.split_where(name, is_any_space).join(""))
+}
+
+// `is_space` leaves out the two spaces that have no width.
+fn is_any_space(char: Char) -> Bool { char.is_space() or char is '\u{200b}' | '\u{feff}' }
 
 // Batches come in the order of their first rows. `kitchen` is the zone of times with no offset.
 pub fn parse(text: Str, kitchen: Zone?, coldest: Temperature) -> List<Batch> {

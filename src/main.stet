@@ -8,7 +8,7 @@ import tzdata
 import zone { Zone }
 import ./audit { Audit, Limits, Verdict, audit }
 import ./crossing { Temperature }
-import ./log_file { Batch }
+import ./log_file { Batch, has_distinct_names }
 import ./report
 import ./sheet { BadInput }
 import ./stages_file
@@ -128,6 +128,9 @@ fn main() -> u8 {
       }
     }
   }
+
+  // No two batches in a report have names that differ only in case, spaces or an accent's encoding.
+  claim before print_audits(batches, _) { has_distinct_names(batches) }
 
   // The exit codes are written out, since scripts rely on these numbers.
   claim if load_inputs failed _ { result == 2 and print_audits never called }
