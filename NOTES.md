@@ -3,6 +3,9 @@
 ## Open questions about the spec
 Each is settled for now on the side that fails a batch, unless it says otherwise.
 
+- **Should Turkish capitals clash?** Here I is the capital of i, as in most languages. So "KIYMA" and
+  "kıyma" are two batches, as are "PİLAV" and "pilav", which can favor one as a misspelling can. The
+  alternative is to treat i, ı and İ as one letter, which would refuse some different words.
 - **Does reheating restart the clock?** Here it doesn't. A stage runs from the first time the food
   falls to its starting temperature, so a batch that was reheated and cooled again needs a new name.
 - **What if a log begins below a stage's starting temperature?** Here the batch fails, even if the
@@ -17,9 +20,6 @@ Each is settled for now on the side that fails a batch, unless it says otherwise
 - **May rounding fail a batch that was just in time?** Here it may, since the spec has rounding
   lengthen the time, and rule 7 is judged on the rounded times. That adds under two seconds. Even
   readings exactly at both thresholds, at 14:00:00.5 and 16:00:00.5, are timed as 2h 1s.
-- **Are "soup" and "Soup" one batch?** Here they're two, and so are names that look the same but
-  have an accent typed differently. This can favor a batch: if its warm reading is under the other
-  name, it passes, and the other name fails. The alternative is to merge such names, or refuse them.
 - **May a note have several lines?** Here it may, unless it looks as if stray quotes joined two rows
   (see below). That refuses some honest notes. It can also miss a row that stops before any number,
   whose batch name then goes to the next row. Refusing every line break in a cell would be exact.
@@ -33,6 +33,8 @@ Each is settled for now on the side that fails a batch, unless it says otherwise
 6. No reading is ignored, and readings that disagree never count in the batch's favor.
 7. A batch that met every limit, with readings to show it, passes.
 8. No verdict rests on a reading colder than `--coldest`.
+9. Two batches in one report never have names that differ only in case, spaces or an accent's
+   encoding.
 
 ## Other rules that a user would notice
 - A stage may take exactly the time allowed, and a gap may be exactly as wide as the limit.
@@ -44,6 +46,8 @@ Each is settled for now on the side that fails a batch, unless it says otherwise
 - Readings at one time are listed warmest first. That one is noted as "back above" a target if any
   reading at the time before was at or below it.
 - Spaces around a cell are dropped, including those around a batch's name.
+- When names are compared, a space is any of Unicode's, including a tab, a no-break space and the two
+  with no width (U+200B, U+FEFF). Case follows Unicode's default rules, so "ß" clashes with "SS".
 - Headings may be in any order and case, but no two may be the same. Other columns and empty rows
   are passed over. Any other row needs a cell for each heading, so a line of spaces is refused.
 - Stray quotes, such as ditto marks, would hide the rows between them. So a cell with a line break

@@ -45,6 +45,10 @@ skipped is refused. A batch's log should cover one cooling, and begin while the 
 with a colder one, such as an unplugged probe's -196.6, is refused. A wrong reading at or above
 `--coldest` is believed, so set it close: `--coldest 25` also catches a 75 that was cut short to 7.
 
+A log is refused if two names differ only in case, spaces or how an accent is encoded, as "Pot 1" and
+"pot1" do. A name that's misspelled in any other way makes a second batch, and the first is judged
+without those readings. "puree" and "purée" are two batches.
+
 ## How a batch is judged
 - A stage starts the **first** time the food is down to its starting temperature, and finishes the
   **last** time it comes down to its target.
@@ -72,6 +76,8 @@ one reading to the next, through any choice of readings that share a time.
 - A batch does pass if it has no such gap, its log shows both ends of every stage, and the line
   finishes each with two seconds to spare. Any closer than that, rounding may fail it.
 - No batch is audited if any reading is below the `--coldest` that was read from the command line.
+- No two batches in a report have the same key, which is the name with its case, spaces and the
+  encoding of its accents set aside. Working out that key is only tested.
 - The report has one section for each batch, in order, made from the audit of all of its readings.
 - Once the report is written, the exit code is 0 if every batch passed, and 1 if not. It's 2 if
   reading the files fails, and 3 if writing the report does, unless a closed pipe ends it first.

@@ -29,7 +29,7 @@ fn chicago_offset(moment: Moment) -> Duration {
 pub fn draw_case(edit rng: Rng) -> Case {
   limits = draw_limits(edit rng)
   var rows = List<Row>()
-  for batch in rng.sample(["soup", "Soup", "rice", "beans, red", "phở", "7"], rng.between(1, 6)) {
+  for batch in rng.sample(["soup", "Rice", "beans, red", "phở", "pho", "7"], rng.between(1, 6)) {
     for reading in draw_readings(edit rng, midnight() + 8h - 10s) {
       rows.push(Row { batch, reading })
     }

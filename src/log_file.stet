@@ -37,6 +37,8 @@ pub fn parse(text: Str, kitchen: Zone?, coldest: Temperature) -> List<Batch> {
     }
   }
 
+  claim if succeeds { has_distinct_names(result) }
+
   var entries_by_name = Map<Text, List<Entry>>()
   sheet.each_row(text, ["batch", "time", "temperature"], row => {
     invariant every _, entries in entries_by_name {
@@ -58,8 +60,35 @@ pub fn parse(text: Str, kitchen: Zone?, coldest: Temperature) -> List<Batch> {
     fail BadInput { line: none, message: "there are no readings" }
   }
 
-  entries_by_name.map((name, entries) => Batch { name, entries })
+  batches = entries_by_name.map((name, entries) => Batch { name, entries })
+  refuse_look_alikes(batches)
+  batches
 }
+
+// One pot under two names would be audited twice, each time without some of its readings.
+fn refuse_look_alikes(batches: [Batch]) {
+  claim succeeds == has_distinct_names(batches)
+
+  var position_by_key = Map<Text, Size>()
+  for at, batch in batches {
+    invariant has_distinct_names(batches[..at])
+    invariant every i in 0..at { position_by_key.has(name_key(batches[i].name)) }
+    invariant every key, i in position_by_key { i < at and name_key(batches[i].name) == key }
+
+    key = name_key(batch.name)
+    if position_by_key.get(key) is some(earlier) {
+      fail BadInput {
+        line: batch.entries[0].line,
+        message: "{first_use(batch)} and {first_use(batches[earlier])} "
+          + "differ only in case, spaces or how an accent is encoded",
+      }
+    }
+
+    position_by_key[key] = at
+  }
+}
+
+fn first_use(batch: Batch) -> Text { "\"{batch.name}\" on line {batch.entries[0].line}" }
 
 // `coldest` is checked before a temperature's own range, so that -999 is told of --coldest too.
 fn parse_temperature(row: Row, cell: Str, coldest: Temperature) -> Temperature {

@@ -18,11 +18,11 @@ fn problem(log: Str) -> Text {
   "accepted"
 }
 
-test "rows are gathered by the exact name of their batch" {
-  rows = ["soup", "rice", " soup ", "Soup"].map(name => "{name},2027-01-05T14:00Z,70")
+test "rows are gathered by the name of their batch, which is kept as typed" {
+  rows = ["purée", "Rice 1", " purée ", "puree"].map(name => "{name},2027-01-05T14:00Z,70")
   batches = parse(heading + rows.join("\n"), none, -100)
   expect batches.map(batch => "{batch.name} {batch.entries.map(entry => entry.line)}")
-    == ["soup [2, 4]", "rice [3]", "Soup [5]"]
+    == ["purée [2, 4]", "Rice 1 [3]", "puree [5]"]
 }
 
 // Each row is one letter, in the ways that it can be typed.
