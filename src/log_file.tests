@@ -165,6 +165,11 @@ test "a row that stops at a stray quote can't take a later row's temperature" {
   expect parse(log, none, -100) fails BadInput { line: some(2), .. }
 }
 
+test "a row that stops at a stray quote can't take another batch's reading" {
+  log = "batch,note,time,temperature\nrice,\"\nsoup,\",2027-01-05T15:30Z,69\n"
+  expect parse(log, none, -100) fails BadInput { line: some(2), .. }
+}
+
 test "a note may have commas or several lines" {
   note = each("iced, stirred, split, covered", "iced, stirred,\nand covered", "2 pans,\nshelf 3")
   log = "batch,time,temperature,note\nsoup,2027-01-05T15:00Z,70,\"{note}\"\n"
