@@ -7,7 +7,7 @@ data Typed { text: Text, rows: List<List<Text>> }
 
 // Types a sheet as a person might, who doesn't know what a quote means to CSV. The other columns
 // are anywhere, they often have a stray quote, and a row may leave off those at its end. One
-// row may stop anywhere.
+// row may stop anywhere, and one column may be all ditto marks.
 fn draw_typed(edit rng: Rng) -> Typed {
   var columns = copy wanted
   for other in ["note", "by", "pan", "shelf", "probe", "action"].first_items(rng.between(0, 6)) {
@@ -16,10 +16,17 @@ fn draw_typed(edit rng: Rng) -> Typed {
 
   var text = "", rows = List<List<Text>>()
   unfinished = rng.between(1, 8)
+  dittoed = if rng.chance(0.2) { "note" } else { "" }
   for line in 0..rng.between(3, 5) {
-    row: List<Text> = if line == 0 { wanted } else { ["soup", "2027-01-05 1{line}:00", "9{line}"] }
+    row: List<Text> = if line == 0 { wanted } else { row_for(line) }
     var cells = columns.map(column => {
-      if wanted.find(column) is some(at) { row[at] } else { draw_other(edit rng) }
+      if wanted.find(column) is some(at) {
+        row[at]
+      } else if line > 0 and column == dittoed {
+        "\""
+      } else {
+        draw_other(edit rng)
+      }
     })
 
     needed = columns.find_last_where(column => wanted.has(column)) else panic("they're all there")
@@ -30,6 +37,11 @@ fn draw_typed(edit rng: Rng) -> Typed {
   }
 
   Typed { text, rows }
+}
+
+// No two rows share a cell, so one that takes a cell from another is noticed.
+fn row_for(line: Int) -> List<Text> {
+  [["rice", "soup", "stew", "beans"][line - 1], "2027-01-05 1{line}:00", "9{line}"]
 }
 
 fn draw_other(edit rng: Rng) -> Text {
@@ -56,7 +68,7 @@ fn rows_of(text: Str) -> List<List<Text>> {
 // Most are refused, so it takes many sheets to find one that's wrongly accepted.
 test "every row that was typed is read, or else the sheet is refused" {
   var rng = random.new(1), accepted = 0
-  for _ in 0..50_000 {
+  for _ in 0..60_000 {
     typed = draw_typed(edit rng)
     rows = rows_of(typed.text) catch _ { continue }
     expect (typed.text, rows) == (typed.text, typed.rows)
@@ -64,4 +76,47 @@ test "every row that was typed is read, or else the sheet is refused" {
   }
 
   expect accepted >= 3000
+}
+
+// What's in a cell never matters, apart from a line break. Rows begin on the even lines, and one
+// with a break may also have a cell too many, or text after its closing quote.
+test "a sheet is refused at the first row with a line break in a cell, or else read in full" {
+  var rng = random.new(1), accepted = 0
+  for _ in 0..20_000 {
+    ending = pick(edit rng, ["\n", "\r\n"])
+    var text = "", rows = List<List<Text>>(), first_broken: Int? = none
+    for line in 0..rng.between(1, 5) {
+      row: List<Text> = if line == 0 { wanted } else { row_for(line) }
+      var cells = row + ["{line}: {draw_note(edit rng)}"]
+      if rng.chance(0.2) {
+        edit cell = cells[rng.below(cells.size)]
+        cell.insert(rng.between(0, cell.size), pick(edit rng, ["\n", "\r", "\r\n", "\n\n"]))
+        first_broken = first_broken else (2 * line + 2)
+      }
+
+      quoted = cells.map(cell => "\"{cell.replace("\"", "\"\"")}\"").join(",")
+      slip = if first_broken is none { "" } else { pick(edit rng, ["", "", ",", "x"]) }
+      text.add("{ending}{quoted}{slip}{ending}")
+      if line > 0 { rows.push(row) }
+    }
+
+    if first_broken is some(line) {
+      expect (text, refusal(text)) == (text, "{line}: a cell has a line break or a stray quote")
+    } else {
+      expect rows_of(text) == rows
+      accepted += 1
+    }
+  }
+
+  expect 5000 <= accepted <= 15_000
+}
+
+fn draw_note(edit rng: Rng) -> Text {
+  parts = List.filled_by(rng.below(6), _ => pick(edit rng, ["iced", ",", "\"", " ", "70", "14:00"]))
+  parts.join("")
+}
+
+fn refusal(text: Str) -> Text {
+  _ = rows_of(text) catch e { return "{e.line else 0}: {e.message}" }
+  "accepted"
 }
