@@ -20,9 +20,6 @@ Each is settled for now on the side that fails a batch, unless it says otherwise
 - **May rounding fail a batch that was just in time?** Here it may, since the spec has rounding
   lengthen the time, and rule 7 is judged on the rounded times. That adds under two seconds. Even
   readings exactly at both thresholds, at 14:00:00.5 and 16:00:00.5, are timed as 2h 1s.
-- **May a note have several lines?** Here it may, unless it looks as if stray quotes joined two rows
-  (see below). That refuses some honest notes. It can also miss a row that stops before any number,
-  whose batch name then goes to the next row. Refusing every line break in a cell would be exact.
 
 ## Rules that must always hold
 1. Food that took longer than a stage allows never passes.
@@ -35,6 +32,7 @@ Each is settled for now on the side that fails a batch, unless it says otherwise
 8. No verdict rests on a reading colder than `--coldest`.
 9. Two batches in one report never have names that differ only in case, spaces or an accent's
    encoding.
+10. Every row that's typed is read as a row of its own, or the file is refused.
 
 ## Other rules that a user would notice
 - A stage may take exactly the time allowed, and a gap may be exactly as wide as the limit.
@@ -50,10 +48,8 @@ Each is settled for now on the side that fails a batch, unless it says otherwise
   with no width (U+200B, U+FEFF). Case follows Unicode's default rules, so "ß" clashes with "SS".
 - Headings may be in any order and case, but no two may be the same. Other columns and empty rows
   are passed over. Any other row needs a cell for each heading, so a line of spaces is refused.
-- Stray quotes, such as ditto marks, would hide the rows between them. So a cell with a line break
-  is refused if it has a whole row's commas, or a comma and a part that's just a number or a time.
-  It's also refused if two of its row's lines each have digits on both sides of a comma, or among
-  the headings if one line does.
+- A CR with no LF after it counts as a line break in a cell, so a file whose lines end that way is
+  refused.
 - Nothing that's read is rounded in a batch's favor. A temperature with more than 6 decimal places
   is refused, and so is a time that has no minutes or is finer than a microsecond.
 - `--zone` refuses CET, EET, EST, GMT, HST and MST, since the places that use each of them change

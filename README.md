@@ -49,6 +49,10 @@ A log is refused if two names differ only in case, spaces or how an accent is en
 "pot1" do. A name that's misspelled in any other way makes a second batch, and the first is judged
 without those readings. "puree" and "purée" are two batches.
 
+In either file, a cell with a line break is refused, in any column or heading, since stray quotes
+such as ditto marks could otherwise join two rows. So a note has to fit on one line. A quoted cell
+may have commas and doubled quotes.
+
 ## How a batch is judged
 - A stage starts the **first** time the food is down to its starting temperature, and finishes the
   **last** time it comes down to its target.
@@ -94,6 +98,8 @@ For the first two, the command is run on drawn files, and all that it prints, ap
 compared with a second-by-second model, as is its exit code. The drawn logs have fractions of
 seconds and of degrees, duplicates, rewarming, mixed batches and a change of the clocks, but last
 under a minute. Longer ones are tried by examples, and the built program is run on a million
-readings. Drawn sheets with stray quotes and short rows have to be read in full or refused.
+readings. Drawn sheets with stray quotes and short rows have to be read in full or refused, and
+those with a line break in a cell have to be refused at that row. Drawn names are typed in many ways,
+and a log has to be refused just when two of them clash.
 
 **Checked at run time,** by stopping the program: that a row has the three cells that were asked for.

@@ -76,7 +76,7 @@ fn write_log(edit rng: Rng, edit rows: List<Row>) -> Text {
       "\"{pick(edit rng, ["", " "])}{row.batch}\"",
       "2027-03-14{pick(edit rng, [" ", "T"])}{time_of_day(row.reading.time, row.offset)}{suffix}",
       number(row.reading.temperature.units),
-      pick(edit rng, ["", "70", "\"iced,\nand stirred\""]),
+      pick(edit rng, ["", "70", "\"pans 1, 2\"", "\"the 2\"\" pans\""]),
     ]
     text.add(order.map(at => cells[at]).join(","))
   }

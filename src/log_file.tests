@@ -139,7 +139,7 @@ test "stray quotes can't hide a reading" {
   )
   expect parse(log, none, -100) fails BadInput {
     line: some(2),
-    message: "a quote here runs on into a later line, and may hide a row",
+    message: "a cell has a line break or a stray quote",
   }
 }
 
@@ -170,10 +170,24 @@ test "a row that stops at a stray quote can't take another batch's reading" {
   expect parse(log, none, -100) fails BadInput { line: some(2), .. }
 }
 
-test "a note may have commas or several lines" {
-  note = each("iced, stirred, split, covered", "iced, stirred,\nand covered", "2 pans,\nshelf 3")
-  log = "batch,time,temperature,note\nsoup,2027-01-05T15:00Z,70,\"{note}\"\n"
-  expect parse(log, none, -100)[0].entries.size == 1
+fn with_note(note: Str) -> Text {
+  "batch,time,temperature,note\nsoup,2027-01-05T15:00Z,70,{note}\n"
+}
+
+test "a note may have commas and doubled quotes, and be of any length" {
+  note = each("iced, stirred, split, covered", "pans 1, 2", `the 2"" pans`, "x".repeat(2_000_000))
+  expect problem(with_note("\"{note}\"")) == "accepted"
+}
+
+test "a note has to fit on one line" {
+  note = each("stirred\nand iced", "iced, stirred,\nand covered", "2 pans,\nshelf 3", "iced\r")
+  expect problem(with_note("\"{note}\"")) == "a cell has a line break or a stray quote"
+}
+
+test "a quote that's never closed is refused, and so is a CR outside quotes" {
+  expect problem(with_note("\"iced")) == "a cell has a line break or a stray quote"
+  expect problem(with_note("iced\rand stirred"))
+    == "a cell has a line break or a stray quote: a CR isn't followed by an LF"
 }
 
 test "a log without readings is refused" {

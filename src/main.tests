@@ -133,7 +133,9 @@ test "a stage says which end of it the log misses" with scenarios {
 
 test "a batch's name can't forge a line of the report" with scenarios {
   with_tool(() => {
-    expect run_on(["\"a: PASS\n\u{1b}[8m\",2027-01-05 14:00,120"]).stdout
+    expect run_on(["\"a: PASS\n\u{1b}[8m\",2027-01-05 14:00,120"])
+      == refused("log.csv, line 2: a cell has a line break or a stray quote")
+    expect run_on(["a: PASS\u{b}\u{1b}[8m,2027-01-05 14:00,120"]).stdout
       .contains("Batch a: PASS\u{fffd}\u{fffd}[8m: FAIL (unproven)\n")
   })
 }

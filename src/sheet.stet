@@ -3,9 +3,6 @@ import csv
 import unicode
 import ./crossing { Degrees, Temperature }
 
-const line_breaks = ascii_set("\r\n")
-const cell_ends = ascii_set(",\r\n")
-
 pub data BadInput { line: Int?, message: Text }
 
 // The cells are trimmed, and in the order in which their columns were asked for.
@@ -13,55 +10,54 @@ pub data Row { line: Int, cells: List<Text> }
 
 // Headings can be in any order and any case. Other columns and empty rows are passed over.
 pub fn each_row(text: Str, columns: [Str], handle: fn(Row) fails BadInput) {
-  {
-    var reader = csv.named_reader(text, ',')
-    refuse_hidden_rows(reader.names, reader.line, own_rows: 0)
-    reader.rename_columns(name => unicode.trim(name).lower_ascii())
-    positions = columns.map(
-      column => reader.names.find_where(name => name == column)
-        else fail BadInput { line: none, message: "the first row has no heading called {column}" }
-    )
+  var reader = csv.line_reader(',')
+  reader.max_row_bytes = text.size + 1  // No row is too long.
+  var lines = text.lines()[..], names = List<Text>()
+  while names.is_empty() and lines.first() is some(line) {
+    if read_line(edit reader, line) { names = reader.row }
+    lines = lines[1..]
+  }
 
-    while reader.next() {
-      refuse_hidden_rows(reader.row, reader.line, own_rows: 1)
-      if reader.row.all(cell => cell.is_blank()) { continue }
-      handle(Row {
-        line: reader.line,
-        cells: positions.map(at => copy unicode.trim(reader.row[at])),
-      })
-    }
-  } catch csv.ParseError(e) {
-    fail BadInput { line: e.line, message: "{e.kind.message()}" }
+  positions = find_columns(names, reader.line, columns)
+  for line in lines {
+    if not read_line(edit reader, line) { continue }
+    if reader.row.size != names.size { fail bad_csv(reader.line, :wrong_cell_count) }
+    if reader.row.all(cell => cell.is_blank()) { continue }
+    handle(Row { line: reader.line, cells: positions.map(at => copy unicode.trim(reader.row[at])) })
   }
 }
 
-// To CSV, two stray quotes, such as ditto marks, make one cell of all that's between them. If the
-// rows that they join are short, little may be in that cell, so the lines are looked at as well.
-fn refuse_hidden_rows(cells: [Text], line: Int, own_rows: Int) {
-  if not cells.any(has_line_break) { return }
+// Returns false for an empty line. A row has to end on the line where it begins, since to CSV two
+// stray quotes, such as ditto marks, make one cell of all that's between them.
+fn read_line(edit reader: csv.LineReader, line: Str) -> Bool {
+  claim if succeeds { not reader.is_mid_row() and not line.has('\r') }
 
-  if cells.any(cell => has_line_break(cell) and holds_other_cells(cell, cells.size))
-      or cells.join(",").split_in(line_breaks).count(looks_like_row) > own_rows {
-    fail BadInput { line, message: "a quote here runs on into a later line, and may hide a row" }
+  outcome = reader.add_line(line)
+  if reader.is_mid_row() or line.has('\r') {
+    detail = if outcome is :invalid(:bare_cr) { ": a CR isn't followed by an LF" } else { "" }
+    fail BadInput { line: reader.line, message: "a cell has a line break or a stray quote{detail}" }
   }
+
+  if outcome is :invalid(kind) { fail bad_csv(reader.line, kind) }
+  outcome is :row
 }
 
-fn has_line_break(text: Str) -> Bool { text.find_in(line_breaks) is not none }
+fn find_columns(names: [Text], line: Int, columns: [Str]) -> List<Int> {
+  claim if succeeds {
+    every at in result { 0 <= at < names.size }
+  }
 
-fn has_digit(text: Str) -> Bool { text.bytes.any(byte => byte.is_digit()) }
+  headings = names.map(name => unicode.trim(name).lower_ascii())
+  filled = headings.filter(heading => not heading.is_empty())
+  if Set.of(filled).size < filled.size { fail bad_csv(line, :duplicate_column) }
 
-// It has a whole row's commas, or else a comma and a part that's just a number or a time.
-fn holds_other_cells(cell: Str, row_size: Size) -> Bool {
-  cell.count(",") >= row_size - 1
-    or (cell.has(',') and cell.split_in(cell_ends).any(is_number_or_time))
+  columns.map(column => headings.find_where(heading => heading == column)
+    else fail BadInput { line: none, message: "the first row has no heading called {column}" })
 }
 
-fn is_number_or_time(text: Str) -> Bool {
-  has_digit(text) and text.bytes.all(byte => byte.is_digit() or " +-.:TtZz".has(byte))
+fn bad_csv(line: Int, kind: csv.ErrorKind) -> BadInput {
+  BadInput { line, message: "{kind.message()}" }
 }
-
-// A reading has digits in its time and its temperature, and a stage has them in all three cells.
-fn looks_like_row(line: Str) -> Bool { line.split_in(cell_ends).count(has_digit) >= 2 }
 
 // Describes what's wrong with one of this row's cells.
 pub fn Row.bad_cell(self, cell: Str, problem: Str) -> BadInput {

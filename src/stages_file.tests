@@ -37,6 +37,11 @@ test "a file without stages is refused" {
   expect problem("start,target\n135,70\n") == "0: the first row has no heading called allowed"
 }
 
+test "a cell with a line break is refused" {
+  expect row_problem("70,41,\"4h\n\"") == "3: a cell has a line break or a stray quote"
+  expect problem("start,target,\"allowed\n\"\n") == "1: a cell has a line break or a stray quote"
+}
+
 test "broken CSV is refused" {
   expect row_problem("70,41,5,4h") == "3: a row has a different number of cells than the header"
   expect problem("start,target,allowed,Start\n") == "1: two columns have the same name"
