@@ -1,25 +1,9 @@
 # Notes
 
 ## Open questions about the spec
-Each is settled for now on the side that fails a batch, unless it says otherwise.
-
-- **Should Turkish capitals clash?** Here I is the capital of i, as in most languages. So "KIYMA" and
-  "kıyma" are two batches, as are "PİLAV" and "pilav", which can favor one as a misspelling can. The
-  alternative is to treat i, ı and İ as one letter, which would refuse some different words.
-- **Does reheating restart the clock?** Here it doesn't. A stage runs from the first time the food
-  falls to its starting temperature, so a batch that was reheated and cooled again needs a new name.
-- **What if a log begins below a stage's starting temperature?** Here the batch fails, even if the
-  food gets hotter later, since cooling may have begun before the log did. It's timed from its first
-  reading, and is too slow if that's over, or else unproven. So leave the readings from cooking out
-  of the log.
-- **When does "during cooling" begin and end?** Here it runs from the last reading before the food
-  falls to the highest starting temperature, to the reading from which it stays at or below the
-  lowest target. Gaps in hot holding before that, or in cold storage after it, fail nothing.
-- **How exact is a reading?** Here its time and temperature are taken as written, so 14:05 is
-  14:05:00. A margin for the thermometer's error belongs in the limits.
-- **May rounding fail a batch that was just in time?** Here it may, since the spec has rounding
-  lengthen the time, and rule 7 is judged on the rounded times. That adds under two seconds. Even
-  readings exactly at both thresholds, at 14:00:00.5 and 16:00:00.5, are timed as 2h 1s.
+- **Should Turkish capitals clash?** Here I is the capital of i, as in most languages. So "KIYMA"
+  and "kıyma" are two batches, as are "PİLAV" and "pilav", which can favor one as a misspelling can.
+  The alternative is to treat i, ı and İ as one letter, which would refuse some different words.
 
 ## Rules that must always hold
 1. Food that took longer than a stage allows never passes.
@@ -35,6 +19,19 @@ Each is settled for now on the side that fails a batch, unless it says otherwise
 10. Every row that's typed is read as a row of its own, or the file is refused.
 
 ## Other rules that a user would notice
+- Reheating doesn't restart the clock. A stage runs from the first time the food falls to its
+  starting temperature, so a batch that was reheated and cooled again needs a new name.
+- A log that begins below a stage's starting temperature fails, even if the food gets hotter later.
+  It's timed from its first reading, and is too slow if that's over, or else unproven. So leave the
+  readings from cooking out of the log.
+- "During cooling" runs from the last reading before the food falls to the highest starting
+  temperature, to the reading from which it stays at or below the lowest target. Gaps in hot holding
+  before that, or in cold storage after it, fail nothing.
+- A reading's time and temperature are taken as written, so 14:05 is 14:05:00. A margin for the
+  thermometer's error belongs in the limits.
+- Rounding adds under two seconds, and may fail a batch that was just in time, since rule 7 is
+  judged on the rounded times. Readings exactly at both thresholds, at 14:00:00.5 and 16:00:00.5,
+  are timed as 2h 1s.
 - A stage may take exactly the time allowed, and a gap may be exactly as wide as the limit.
 - Time spent exactly at a starting temperature counts. Food exactly at a target has reached it.
 - Each stage is timed by itself, so stages may overlap, and unused time doesn't carry over. A dip
@@ -44,8 +41,9 @@ Each is settled for now on the side that fails a batch, unless it says otherwise
 - Readings at one time are listed warmest first. That one is noted as "back above" a target if any
   reading at the time before was at or below it.
 - Spaces around a cell are dropped, including those around a batch's name.
-- When names are compared, a space is any of Unicode's, including a tab, a no-break space and the two
-  with no width (U+200B, U+FEFF). Case follows Unicode's default rules, so "ß" clashes with "SS".
+- When names are compared, a space is any of Unicode's, including a tab, a no-break space and the
+  two with no width (U+200B, U+FEFF). Case follows Unicode's default rules, so "ß" clashes with
+  "SS".
 - Headings may be in any order and case, but no two may be the same. Other columns and empty rows
   are passed over. Any other row needs a cell for each heading, so a line of spaces is refused.
 - A CR with no LF after it counts as a line break in a cell, so a file whose lines end that way is

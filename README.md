@@ -45,9 +45,9 @@ skipped is refused. A batch's log should cover one cooling, and begin while the 
 with a colder one, such as an unplugged probe's -196.6, is refused. A wrong reading at or above
 `--coldest` is believed, so set it close: `--coldest 25` also catches a 75 that was cut short to 7.
 
-A log is refused if two names differ only in case, spaces or how an accent is encoded, as "Pot 1" and
-"pot1" do. A name that's misspelled in any other way makes a second batch, and the first is judged
-without those readings. "puree" and "purée" are two batches.
+A log is refused if two names differ only in case, spaces or how an accent is encoded, as "Pot 1"
+and "pot1" do. A name that's misspelled in any other way makes a second batch, and the first is
+judged without those readings. "puree" and "purée" are two batches.
 
 In either file, a cell with a line break is refused, in any column or heading, since stray quotes
 such as ditto marks could otherwise join two rows. So a note has to fit on one line. A quoted cell
@@ -79,7 +79,8 @@ one reading to the next, through any choice of readings that share a time.
   passes if every stage starts and finishes within the log and in time, and is otherwise unproven.
 - A batch does pass if it has no such gap, its log shows both ends of every stage, and the line
   finishes each with two seconds to spare. Any closer than that, rounding may fail it.
-- No batch is audited if any reading is below the `--coldest` that was read from the command line.
+- No verdict rests on a reading below `--coldest`. That such a log is refused, and that no other is
+  refused for being too cold, is only tested.
 - No two batches in a report have the same key, which is the name with its case, spaces and the
   encoding of its accents set aside. Working out that key is only tested.
 - The report has one section for each batch, in order, made from the audit of all of its readings.
@@ -99,7 +100,7 @@ compared with a second-by-second model, as is its exit code. The drawn logs have
 seconds and of degrees, duplicates, rewarming, mixed batches and a change of the clocks, but last
 under a minute. Longer ones are tried by examples, and the built program is run on a million
 readings. Drawn sheets with stray quotes and short rows have to be read in full or refused, and
-those with a line break in a cell have to be refused at that row. Drawn names are typed in many ways,
-and a log has to be refused just when two of them clash.
+those with a line break in a cell have to be refused at that row. Drawn names are typed in many
+ways, and a log has to be refused just when two of them clash.
 
 **Checked at run time,** by stopping the program: that a row has the three cells that were asked for.
