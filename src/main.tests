@@ -231,6 +231,71 @@ test "a warm reading isn't lost under a look-alike name" with scenarios {
   })
 }
 
+test "honest notes, spaces around a name and names that differ by an accent are accepted"
+    with scenarios {
+  log = """
+    batch,time,temperature,note
+    purée,2027-01-05 14:00,140,"pans 1, 2"
+     purée ,2027-01-05 15:00,65,"the 2"" pans"
+    puree,2027-01-05 15:30,90,
+    purée,2027-01-05 16:00,35,
+
+    """
+  report = """
+    Cooling audit, allowing up to 1h between readings
+
+    Batch purée: PASS
+      Stage  Start  Target  Took  Allowed  Result
+          1    135      70  52m   2h       in time
+          2     70      41  52m   4h       in time
+
+      Line  Time                        Temperature  Note
+         2  2027-01-05 14:00:00 +00:00          140
+            2027-01-05 14:04:00 +00:00          135  stage 1 starts
+            2027-01-05 14:56:00 +00:00           70  stage 1 finishes
+            2027-01-05 14:56:00 +00:00           70  stage 2 starts
+         3  2027-01-05 15:00:00 +00:00           65
+            2027-01-05 15:48:00 +00:00           41  stage 2 finishes
+         5  2027-01-05 16:00:00 +00:00           35
+
+    Batch puree: FAIL (unproven)
+      Stage  Start  Target  Took       Allowed  Result
+          1    135      70  0s logged  2h       log begins below 135, log ends above 70
+          2     70      41  0s logged  4h       log never gets down to 70
+
+      Line  Time                        Temperature  Note
+         4  2027-01-05 15:30:00 +00:00           90
+
+    2 batches: 1 passed, 0 failed as too slow, 1 failed as unproven
+
+    """
+  with_tool(() => {
+    write_file("log.csv", log)
+    expect run_command("log.csv --stages stages.csv --max-gap 1h --zone UTC")
+      == CommandResult { exit_code: 1, stdout: report }
+  })
+}
+
+test "stray quotes that join two rows are refused where the first begins" with scenarios {
+  log = """
+    batch,note,time,temperature
+    rice,,2027-01-05 14:00,140
+    rice,,2027-01-05 15:00,68
+    soup,,2027-01-05 14:00,140
+    soup,,2027-01-05 15:00,68
+    rice,"
+    soup,",2027-01-05 15:30,69
+    rice,,2027-01-05 16:00,40
+    soup,,2027-01-05 16:00,40
+
+    """
+  with_tool(() => {
+    write_file("log.csv", log)
+    expect run_command(usual)
+      == refused("log.csv, line 6: a cell has a line break or a stray quote")
+  })
+}
+
 test "the user has to supply each limit, once" with scenarios {
   with_tool(() => {
     result = run_command(
