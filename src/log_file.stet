@@ -71,6 +71,7 @@ fn refuse_look_alikes(batches: [Batch]) {
 
   var position_by_key = Map<Text, Size>()
   for at, batch in batches {
+    // No names have clashed so far, and the map has just their keys.
     invariant has_distinct_names(batches[..at])
     invariant every i in 0..at { position_by_key.has(name_key(batches[i].name)) }
     invariant every key, i in position_by_key { i < at and name_key(batches[i].name) == key }
