@@ -1,11 +1,17 @@
 # Notes
 
 ## Open questions about the spec
-- **Should Turkish capitals clash?** Here I is the capital of i, as in most languages. So "KIYMA"
-  and "kıyma" are two batches, as are "PİLAV" and "pilav", which can favor one as a misspelling can.
-  The alternative is to treat i, ı and İ as one letter, which would refuse some different words.
+- **Does a gap count if it's in a stage that food re-entered after it had fully cooled?** Take 135,
+  40, a wide gap, 80, 60 and a reheat. Stage 1 is judged as if the log ended at the 60, which takes
+  in the gap, but gaps stop counting at the 40. Here that gap fails nothing and marks no stage, as
+  it would without the 60. Stage 1 and the heating both still have to be in time. The alternative
+  is to fail the batch as unproven.
+- **Which reading says that a batch "begins below the highest start"?** Here it's the warmest, so
+  130 and 140 at the first time begin no cook, and the batch can't pass. Going by the coldest would
+  let a disagreement turn slow cooling into cooking.
 
 ## Rules that must always hold
+Rules 1 to 7 hold for each cooling, apart from the exceptions under "Cooks and reheats".
 1. Food that took longer than a stage allows never passes.
 2. An estimate never makes cooling look quicker than the straight line between the readings does.
 3. A gap wider than allowed during cooling fails the batch as unproven.
@@ -17,13 +23,40 @@
 9. Two batches in one report never have names that differ only in case, spaces or an accent's
    encoding.
 10. Every row that's typed is read as a row of its own, or the file is refused.
+11. A reheat never saves food that had run out of time: in a passing batch, every stage that started
+    was finished, or the food was hot again, within its allowed time.
+12. Clocks restart only at a logged hot reading, never an estimate, and at most `--reheats` times.
+13. Without `--cooked`, a batch's whole log is one cooling, and the report has nothing on heating.
+
+### Cooks and reheats
+- A reading at or above `--cooked` is hot. Of readings at one time, the coldest decides whether food
+  is hot or a stage has started, and the warmest decides the rest.
+- A batch that begins below the highest start and has a hot reading is cooking until the first one,
+  where its first cooling begins. Gaps in a cook fail nothing.
+- Once a cooling has started a stage, the next hot reading is a reheat, which ends that cooling and
+  begins another. Only the first `--reheats` count. The last cooling has no exceptions.
+- In an earlier cooling:
+  - A stage that never started is left out.
+  - A stage with a reading at or below its target is judged as if the log ended at the last one.
+  - Any other stage is timed until the reheat, and needn't finish.
+  - If any target was reached, heating is timed from the last reading at or below the lowest one
+    reached, to the reheat.
+  - Gaps count until the reheat or, if the lowest target of all was reached, as if the log ended at
+    the last reading at or below it.
+- A cook or heating that's longer than `--max-heating` is too slow. One verdict covers the batch.
 
 ## Other rules that a user would notice
-- Reheating doesn't restart the clock. A stage runs from the first time the food falls to its
-  starting temperature, so a batch that was reheated and cooled again needs a new name.
-- A log that begins below a stage's starting temperature fails, even if the food gets hotter later.
-  It's timed from its first reading, and is too slow if that's over, or else unproven. So leave the
-  readings from cooking out of the log.
+- Warming that isn't a counted reheat restarts no clock. A stage runs from the first time in its
+  cooling that the food falls to its starting temperature.
+- A cooling that begins below a stage's starting temperature fails, even if the food gets hotter
+  later. It's timed from its first reading, and is too slow if that's over, or else unproven. So
+  without `--cooked`, leave the readings from cooking out of the log.
+- A log that begins exactly at the highest start has started a stage, and isn't cooking.
+- A cook or heating is timed between two readings, with no rounding, and may take exactly
+  `--max-heating`. Its row's Start is the warmest reading at the time that it's timed from.
+- The reading that ends a cook is noted "cooked", and a counted reheat "reheated", in place of "back
+  above", on the first row at that time. Nothing in a cook is noted "back above".
+- `--reheats 0` needs `--cooked` and `--max-heating`, as any other number does.
 - "During cooling" runs from the last reading before the food falls to the highest starting
   temperature, to the reading from which it stays at or below the lowest target. Gaps in hot holding
   before that, or in cold storage after it, fail nothing.
@@ -43,7 +76,7 @@
 - Spaces around a cell are dropped, including those around a batch's name.
 - When names are compared, a space is any of Unicode's, including a tab, a no-break space and the
   two with no width (U+200B, U+FEFF). Case follows Unicode's default rules, so "ß" clashes with
-  "SS".
+  "SS". Turkish capitals count as a misspelling, so "KIYMA" and "kıyma" are two batches.
 - Headings may be in any order and case, but no two may be the same. Other columns and empty rows
   are passed over. Any other row needs a cell for each heading, so a line of spaces is refused.
 - A CR with no LF after it counts as a line break in a cell, so a file whose lines end that way is
