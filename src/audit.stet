@@ -1,15 +1,22 @@
-// Decides whether a batch's readings prove that it cooled within the limits.
+// Decides whether the readings of one cooling prove that it was within the limits.
 part guarantees, lemmas
 
 import ./crossing { Fall, Temperature, Time, line_falls }
 import ./curve { Curve, Point, Reading, describes, is_in_order }
 import ./gaps { Gap, is_cooling, wide_gaps }
+import ./heating { Cooking }
 import ./timing { Timing, find_finish, find_start, measure }
 
 pub data Stage { start: Temperature, target: Temperature, allowed: Duration }
   where start > target, allowed >= 0s
 
-pub data Limits { stages: List<Stage>, max_gap: Duration } where stages.size > 0, max_gap >= 0s
+// Without `cooking`, a batch's whole log is one cooling.
+pub data Limits { stages: List<Stage>, max_gap: Duration, cooking: Cooking? = none }
+  where stages.size > 0,
+    max_gap >= 0s,
+    if cooking is some(rules) {
+      every stage in stages { stage.start < rules.cooked }
+    }
 
 pub type Verdict = pass | too_slow | unproven
 
@@ -140,7 +147,7 @@ fn decide(stages: [StageResult], gaps: [Gap]) -> Verdict {
   if stages.all(checked => checked.timing.is_complete()) { :pass } else { :unproven }
 }
 
-fn Limits.highest_start(self) -> Temperature {
+pub fn Limits.highest_start(self) -> Temperature {
   claim every stage in @stages { stage.start <= result }
   claim any stage in @stages { stage.start == result }
 

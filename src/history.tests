@@ -1,0 +1,49 @@
+import ./audit { Stage }
+import ./crossing { Temperature }
+import ./helpers { minute, readings }
+
+fn kitchen() -> Limits {
+  Limits {
+    stages: [
+      Stage { start: 135, target: 70, allowed: 2h },
+      Stage { start: 70, target: 41, allowed: 4h },
+    ],
+    max_gap: 1h,
+    cooking: Cooking { cooked: 165, max_heating: 2h },
+  }
+}
+
+// Goes on from the last pair to cool well within the limits.
+fn then_cooled(pairs: [(Int, Temperature)]) -> List<Reading> {
+  (last, _) = pairs[pairs.size - 1]
+  readings(pairs) + readings([(last + 30, 135), (last + 90, 70), (last + 150, 41)])
+}
+
+fn verdict(pairs: [(Int, Temperature)]) -> Verdict { follow(then_cooled(pairs), kitchen()).verdict }
+
+test "a cook may take exactly the time allowed, and its gaps fail nothing" {
+  expect verdict([(0, 40), (120, 165)]) == :pass
+  expect verdict([(0, 40), (121, 165)]) == :too_slow
+}
+
+test "a cook ends at its first hot reading, and not where the line gets there" {
+  expect follow(then_cooled([(0, 40), (60, 164.999999), (121, 212), (130, 212)]), kitchen()).cook
+    == Heating { start: 40, target: 165, since: minute(0), until: minute(121), allowed: 2h }
+}
+
+test "a batch that's never hot, or doesn't begin below the highest start, has no cook" {
+  log = then_cooled(each([(0, 40), (30, 164)], [(0, 135), (30, 170)], [(0, 150), (200, 170)]))
+  expect follow(log, kitchen()) == follow(log, Limits { ..kitchen(), cooking: none })
+}
+
+test "readings that disagree neither begin a cook nor end one" {
+  expect verdict([(0, 130), (0, 135), (30, 170)]) == :unproven
+  expect verdict([(0, 40), (60, 170), (60, 164), (121, 170)]) == :too_slow
+  expect follow(then_cooled([(0, 40), (0, 50), (60, 170)]), kitchen()).cook?.start == 50
+}
+
+test "a slow cook comes after a wide gap, and before a missing end" {
+  expect follow(readings([(0, 40), (121, 165), (182, 41)]), kitchen()).verdict == :unproven
+  expect follow(readings([(0, 40), (121, 165)]), kitchen()).verdict == :too_slow
+  expect follow(readings([(0, 40), (120, 165)]), kitchen()).verdict == :unproven
+}
