@@ -6,32 +6,41 @@ import io
 import system
 import tzdata
 import zone { Zone }
-import ./audit { Audit, Limits, Verdict, audit }
+import ./audit { Limits, Verdict }
 import ./crossing { Temperature }
+import ./heating { Cooking }
+import ./history { History, follow }
 import ./log_file { Batch, has_distinct_names }
 import ./report
 import ./sheet { BadInput }
 import ./stages_file
+import ./wording { degrees }
 
 const all_passed: u8 = 0
 const some_failed: u8 = 1
 const bad_input: u8 = 2
 const output_lost: u8 = 3
 
-type MaxGap = Duration where it > 0s, "has to be longer than zero"
+type TimeLimit = Duration where it > 0s, "has to be longer than zero"
 
 // Checks cooked-food temperature logs against staged cooling limits. Exits with 0 if every batch
 // passes, with 1 if any fails, and with 2 if the input can't be used.
 data Options {
   log: cli.File,  // CSV with the columns batch, time and temperature
   stages: cli.File,  // CSV with the columns start, target and allowed
-  max_gap: MaxGap,  // the longest acceptable time between readings, such as 30m
+  max_gap: TimeLimit,  // the longest acceptable time between readings, such as 30m
   zone: Text?,  // the time zone of times with no UTC offset, such as America/Chicago
   coldest: Temperature = -100,  // the lowest reading to believe, in the log's own scale
+  cooked: Temperature?,  // the temperature at which food is hot, to follow it through its cook
+  max_heating: TimeLimit?,  // the longest acceptable time to get food up to --cooked
 }
 
 Options is cli.Cli {
-  log as "LOG", stages as "--stages FILE", zone as "--zone NAME", coldest as "--coldest TEMP"
+  log as "LOG",
+  stages as "--stages FILE",
+  zone as "--zone NAME",
+  coldest as "--coldest TEMP",
+  cooked as "--cooked TEMP"
 }
 
 type Refusal { message: Text }
@@ -58,18 +67,35 @@ fn load<T: Owned>(file: cli.File, parse: fn(Str) -> T fails BadInput) -> T {
   }
 }
 
-fn load_inputs(options: Options) -> (Limits, List<Batch>) {
-  kitchen = if options.zone is some(name) { some(load_zone(name)) } else { none }
-  stages = load(options.stages, stages_file.parse)
-  batches = load(options.log, text => log_file.parse(text, kitchen, options.coldest))
-  (Limits { stages, max_gap: options.max_gap }, batches)
+fn read_cooking(options: Options) -> Cooking? {
+  match (options.cooked, options.max_heating) {
+    (some(cooked), some(max_heating)) => Cooking { cooked, max_heating }
+    (some(_), none) => fail Refusal { message: "--cooked needs --max-heating" }
+    (none, some(_)) => fail Refusal { message: "--max-heating needs --cooked" }
+    (none, none) => none
+  }
 }
 
-fn audit_batch(batch: Batch, limits: Limits) -> Audit {
-  // The claims below use this function, so this one says that it leaves out no reading.
-  claim result == audit(batch.entries.map(entry => entry.reading), limits)
+fn load_inputs(options: Options) -> (Limits, List<Batch>) {
+  cooking = read_cooking(options)
+  kitchen = if options.zone is some(name) { some(load_zone(name)) } else { none }
+  stages = load(options.stages, stages_file.parse)
+  if cooking is some(rules)
+      and stages.first_where(stage => stage.start >= rules.cooked) is some(stage) {
+    fail Refusal {
+      message: "--cooked has to be above every stage's start, and one starts at {degrees(stage.start)}",
+    }
+  }
 
-  audit(batch.entries.map(entry => entry.reading), limits)
+  batches = load(options.log, text => log_file.parse(text, kitchen, options.coldest))
+  (Limits { stages, max_gap: options.max_gap, cooking }, batches)
+}
+
+fn audit_batch(batch: Batch, limits: Limits) -> History {
+  // The claims below use this function, so this one says that it leaves out no reading.
+  claim result == follow(batch.entries.map(entry => entry.reading), limits)
+
+  follow(batch.entries.map(entry => entry.reading), limits)
 }
 
 fn print_audits(batches: [Batch], limits: Limits) -> List<Verdict> {
@@ -80,12 +106,12 @@ fn print_audits(batches: [Batch], limits: Limits) -> List<Verdict> {
   // Each batch is reported once and in order, with its own audit, and then they're all counted.
   claim if succeeds {
     io.printed()
-      == report.heading(limits.max_gap).bytes
+      == report.heading(limits).bytes
         + batches.flat_map(batch => report.section(batch, audit_batch(batch, limits)).bytes)
         + report.summary(result).bytes
   }
 
-  io.with_stdout(print => print(report.heading(limits.max_gap)))
+  io.with_stdout(print => print(report.heading(limits)))
   verdicts = print_sections(batches, limits)
   io.with_stdout(print => print(report.summary(verdicts)))
   verdicts

@@ -1,20 +1,26 @@
 // Lays out the results for a person to read.
 import printf
 import unicode
-import ./audit { Audit, StageResult, Verdict }
+import ./audit { Limits, StageResult, Verdict }
+import ./heating { Heating }
+import ./history { History }
 import ./log_file { Batch }
 import ./timeline
 import ./wording { degrees, length }
 
-pub fn heading(max_gap: Duration) -> Text {
-  require max_gap >= 0s
+pub fn heading(limits: Limits) -> Text {
+  var text = "Cooling audit, allowing up to {length(limits.max_gap)} between readings\n"
+  if limits.cooking is some(cooking) {
+    text.add("Cooked at {degrees(cooking.cooked)}, ")
+    text.add("allowing up to {length(cooking.max_heating)} of heating and 0 reheats\n")
+  }
 
-  "Cooling audit, allowing up to {length(max_gap)} between readings\n\n"
+  text + "\n"
 }
 
-pub fn section(batch: Batch, checked: Audit) -> Text {
+pub fn section(batch: Batch, checked: History) -> Text {
   name = printf.replace_control_chars(batch.name)
-  stages = indented(stage_table(checked.stages))
+  stages = indented(stage_table(checked))
   readings = indented(timeline.table_of(batch.entries, checked))
   "Batch {name}: {label(checked.verdict)}\n{stages}\n{readings}\n"
 }
@@ -33,21 +39,34 @@ table label(verdict: Verdict) -> Str {
   :unproven => "FAIL (unproven)"
 }
 
-fn stage_table(stages: [StageResult]) -> Text {
+fn stage_table(history: History) -> Text {
   var rows: List<List<Text>> = [["Stage", "Start", "Target", "Took", "Allowed", "Result"]]
-  for index, checked in stages {
-    took = length(checked.timing.elapsed)
-    rows.push([
-      "{index + 1}",
-      degrees(checked.stage.start),
-      degrees(checked.stage.target),
-      if checked.timing.is_complete() { took } else { "{took} logged" },
-      length(checked.stage.allowed),
-      findings(checked),
-    ])
-  }
-
+  if history.cook is some(cook) { rows.push(heating_row("cook", cook)) }
+  for index, checked in history.last.stages { rows.push(stage_row(index + 1, checked)) }
   unicode.format_table(rows, [:right, :right, :right])
+}
+
+fn heating_row(name: Str, heating: Heating) -> List<Text> {
+  [
+    name,
+    degrees(heating.start),
+    degrees(heating.target),
+    length(heating.elapsed()),
+    length(heating.allowed),
+    if heating.is_too_slow() { "too slow" } else { "in time" },
+  ]
+}
+
+fn stage_row(number: Int, checked: StageResult) -> List<Text> {
+  took = length(checked.timing.elapsed)
+  [
+    "{number}",
+    degrees(checked.stage.start),
+    degrees(checked.stage.target),
+    if checked.timing.is_complete() { took } else { "{took} logged" },
+    length(checked.stage.allowed),
+    findings(checked),
+  ]
 }
 
 fn findings(checked: StageResult) -> Text {

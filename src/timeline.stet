@@ -1,15 +1,16 @@
 // Lists the readings behind a verdict in order of time, with the crossings and gaps among them.
 import unicode
 import zone
-import ./audit { Audit, StageResult }
+import ./audit { Audit }
 import ./crossing { Temperature }
 import ./gaps { Gap }
+import ./history { History }
 import ./log_file { Entry }
 import ./wording { degrees, length }
 
 type Event = logged(Entry) | crossed(threshold: Temperature, note: Text) | gap(Gap)
 
-pub fn table_of(entries: [Entry], checked: Audit) -> Text {
+pub fn table_of(entries: [Entry], history: History) -> Text {
   require entries.size > 0
 
   // The warmest is first at each time, so it's compared with the coldest of the time before.
@@ -17,10 +18,10 @@ pub fn table_of(entries: [Entry], checked: Audit) -> Text {
     entries.sorted_by(entry => (entry.reading.time, -entry.reading.temperature.units, entry.line))
   var rows: List<List<Text>> = [["Line", "Time", "Temperature", "Note"]]
   var previous: Entry? = none
-  for (moment, event) in events(in_order, checked) {
+  for (moment, event) in events(in_order, history.last) {
     match event {
       :logged(entry) => {
-        note = if previous is some(before) { remarks(before, entry, checked.stages) } else { "" }
+        note = if previous is some(before) { remarks(before, entry, history) } else { "" }
         rows.push([
           "{entry.line}",
           clock(moment, entry.utc_offset),
@@ -61,11 +62,14 @@ fn events(entries: [Entry], checked: Audit) -> List<(Moment, Event)> {
   found
 }
 
-fn remarks(before: Entry, entry: Entry, stages: [StageResult]) -> Text {
+fn remarks(before: Entry, entry: Entry, history: History) -> Text {
   if before.reading.time == entry.reading.time { return "same time as line {before.line}" }
+  if history.cook is some(cook) and entry.reading.time <= cook.until {
+    return if entry.reading.time == cook.until { "cooked" } else { "" }
+  }
 
   var notes = List<Text>()
-  for result in stages {
+  for result in history.last.stages {
     target = result.stage.target
     if before.reading.temperature <= target < entry.reading.temperature {
       notes.push_unique("back above {degrees(target)}")

@@ -1,14 +1,15 @@
 import random
 import tzdata
-import ./audit { Limits, Stage, audit }
+import ./audit { Limits, Stage }
 import ./drawn { draw_limits, draw_readings }
+import ./history { follow }
 import ./log_file
 
 fn timeline_of(rows: [Str]) -> Text {
   log = "batch,time,temperature\n" + rows.map(row => "soup,{row}\n").join("")
   entries = log_file.parse(log, none, -100)[0].entries
   limits = Limits { stages: [Stage { start: 135, target: 70, allowed: 2h }], max_gap: 30m }
-  table_of(entries, audit(entries.map(entry => entry.reading), limits))
+  table_of(entries, follow(entries.map(entry => entry.reading), limits))
 }
 
 test "readings are listed in order of time, with duplicates and rewarming noted" {
@@ -64,7 +65,7 @@ test "the order of the rows changes nothing in the table" (seed: u64) {
     entries.push(Entry { reading, line, utc_offset: rng.between(-1, 1) * 3600 })
   }
 
-  checked = audit(readings, limits)
+  checked = follow(readings, limits)
   in_file_order = table_of(entries, checked)
   rng.shuffle(edit entries)
   expect table_of(entries, checked) == in_file_order
@@ -75,7 +76,7 @@ test "a target is noted at just the times when a reading is back above it" (seed
   limits = draw_limits(edit rng)
   readings = draw_readings(edit rng, Moment.epoch())
   entries = readings.map(reading => Entry { reading, line: 1, utc_offset: 0 })
-  lines = table_of(entries, audit(readings, limits)).lines().map(line => "{line},")
+  lines = table_of(entries, follow(readings, limits)).lines().map(line => "{line},")
   for stage in limits.stages {
     for now in readings {
       earlier = readings.map(reading => reading.time).filter(time => time < now.time).max()

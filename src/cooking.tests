@@ -1,0 +1,141 @@
+// Runs the real main on logs that begin on the stove, or that are reheated.
+import server/scenarios { CommandResult, run_command, write_file }
+import ./main
+
+const stages: [u8] = embed "../examples/stages.csv"
+const usual = "log.csv --stages stages.csv --max-gap 1h --zone UTC"
+
+const cooled = "batch,time,temperature\n"
+  + "soup,2027-01-05 14:00,135\nsoup,2027-01-05 15:00,70\nsoup,2027-01-05 16:00,41\n"
+
+fn with_log(log: Str, scene: fn()) {
+  files = [("stages.csv", stages), ("log.csv", log.bytes)]
+  scenarios.run(main.main, autostart: false, files: files, scene)
+}
+
+fn expect_report(log: Str, more_options: Str, exit_code: Int, report: Str) {
+  with_log(log, () => {
+    expect run_command("{usual} --cooked 165 --max-heating 2h {more_options}")
+      == CommandResult { exit_code, stdout: report }
+  })
+}
+
+test "an option that's missing is named" with scenarios {
+  (options, message) = each(
+    ("--cooked 165", "--cooked needs --max-heating"),
+    ("--max-heating 2h", "--max-heating needs --cooked"),
+  )
+  with_log(cooled, () => {
+    expect run_command("{usual} {options}")
+      == CommandResult { exit_code: 2, stderr: "cooling-audit: {message}\n" }
+  })
+}
+
+test "an option that's wrong is named" with scenarios {
+  (others, wrong, value) = each(
+    ("--max-heating 2h", "--cooked", each("135", "100", "hot", "1000001", "165 --cooked 165")),
+    ("--cooked 165", "--max-heating", each("0s", "-1h", "2", "2h --max-heating 2h")),
+  )
+  with_log(cooled, () => {
+    result = run_command("{usual} {others} {wrong} {value}")
+    expect result.exit_code == 2 and result.stdout == "" and result.stderr.contains(wrong)
+  })
+}
+
+test "--cooked has to be above the highest start, wherever that's listed" with scenarios {
+  with_log(cooled, () => {
+    write_file("stages.csv", "start,target,allowed\n70,41,4h\n135,70,2h\n")
+    expect run_command("{usual} --cooked 135.000001 --max-heating 1s").exit_code == 0
+    expect run_command("{usual} --cooked 135 --max-heating 1s").stderr
+      == "cooling-audit: --cooked has to be above every stage's start, and one starts at 135\n"
+  })
+}
+
+test "a cook is timed to its first hot reading, and a batch that's never hot has none"
+    with scenarios {
+  log = """
+    batch,time,temperature
+    soup,2027-01-05 12:00,40
+    soup,2027-01-05 12:30,120
+    soup,2027-01-05 14:00,165
+    soup,2027-01-05 14:30,145
+    soup,2027-01-05 15:00,95
+    soup,2027-01-05 15:30,70
+    soup,2027-01-05 16:30,50
+    soup,2027-01-05 17:30,41
+    roast,2027-01-05 11:00,40
+    roast,2027-01-05 12:00,110
+    roast,2027-01-05 13:00,164.9
+    roast,2027-01-05 13:01,170
+    roast,2027-01-05 14:00,135
+    roast,2027-01-05 15:00,70
+    roast,2027-01-05 16:00,41
+    fish,2027-01-05 12:00,40
+    fish,2027-01-05 12:30,150
+    fish,2027-01-05 13:00,135
+    fish,2027-01-05 13:30,70
+    fish,2027-01-05 14:30,41
+
+    """
+  report = """
+    Cooling audit, allowing up to 1h between readings
+    Cooked at 165, allowing up to 2h of heating and 0 reheats
+
+    Batch soup: PASS
+      Stage  Start  Target  Took  Allowed  Result
+       cook     40     165  2h    2h       in time
+          1    135      70  54m   2h       in time
+          2     70      41  2h    4h       in time
+
+      Line  Time                        Temperature  Note
+         2  2027-01-05 12:00:00 +00:00           40
+         3  2027-01-05 12:30:00 +00:00          120
+         4  2027-01-05 14:00:00 +00:00          165  cooked
+         5  2027-01-05 14:30:00 +00:00          145
+            2027-01-05 14:36:00 +00:00          135  stage 1 starts
+         6  2027-01-05 15:00:00 +00:00           95
+         7  2027-01-05 15:30:00 +00:00           70
+            2027-01-05 15:30:00 +00:00           70  stage 1 finishes
+            2027-01-05 15:30:00 +00:00           70  stage 2 starts
+         8  2027-01-05 16:30:00 +00:00           50
+         9  2027-01-05 17:30:00 +00:00           41
+            2027-01-05 17:30:00 +00:00           41  stage 2 finishes
+
+    Batch roast: FAIL (too slow)
+      Stage  Start  Target  Took   Allowed  Result
+       cook     40     165  2h 1m  2h       too slow
+          1    135      70  1h     2h       in time
+          2     70      41  1h     4h       in time
+
+      Line  Time                        Temperature  Note
+        10  2027-01-05 11:00:00 +00:00           40
+        11  2027-01-05 12:00:00 +00:00          110
+        12  2027-01-05 13:00:00 +00:00        164.9
+        13  2027-01-05 13:01:00 +00:00          170  cooked
+        14  2027-01-05 14:00:00 +00:00          135
+            2027-01-05 14:00:00 +00:00          135  stage 1 starts
+        15  2027-01-05 15:00:00 +00:00           70
+            2027-01-05 15:00:00 +00:00           70  stage 1 finishes
+            2027-01-05 15:00:00 +00:00           70  stage 2 starts
+        16  2027-01-05 16:00:00 +00:00           41
+            2027-01-05 16:00:00 +00:00           41  stage 2 finishes
+
+    Batch fish: FAIL (unproven)
+      Stage  Start  Target  Took           Allowed  Result
+          1    135      70  1h 30m logged  2h       log begins below 135
+          2     70      41  2h 30m logged  4h       log begins below 70
+
+      Line  Time                        Temperature  Note
+        17  2027-01-05 12:00:00 +00:00           40
+        18  2027-01-05 12:30:00 +00:00          150  back above 70, back above 41
+        19  2027-01-05 13:00:00 +00:00          135
+        20  2027-01-05 13:30:00 +00:00           70
+            2027-01-05 13:30:00 +00:00           70  stage 1 finishes
+        21  2027-01-05 14:30:00 +00:00           41
+            2027-01-05 14:30:00 +00:00           41  stage 2 finishes
+
+    3 batches: 1 passed, 1 failed as too slow, 1 failed as unproven
+
+    """
+  expect_report(log, "", 1, report)
+}
