@@ -154,7 +154,7 @@ pub fn Limits.highest_start(self) -> Temperature {
   (@stages.max_by(stage => stage.start) else never).start
 }
 
-fn Limits.lowest_target(self) -> Temperature {
+pub fn Limits.lowest_target(self) -> Temperature {
   claim every stage in @stages { stage.target >= result }
   claim any stage in @stages { stage.target == result }
 

@@ -1,9 +1,22 @@
+import ./audit { Limits, Stage }
 import ./crossing { Temperature }
 import ./curve { Reading }
+import ./heating { Cooking }
 
 pub fn minute(count: Int) -> Moment { Moment.epoch() + count * 1m }
 
 // Each pair is a minute and the temperature then.
 pub fn readings(pairs: [(Int, Temperature)]) -> List<Reading> {
   pairs.map(((count, temperature)) => Reading { time: minute(count), temperature })
+}
+
+pub fn kitchen() -> Limits {
+  Limits {
+    stages: [
+      Stage { start: 135, target: 70, allowed: 2h },
+      Stage { start: 70, target: 41, allowed: 4h },
+    ],
+    max_gap: 1h,
+    cooking: Cooking { cooked: 165, max_heating: 2h },
+  }
 }

@@ -1,17 +1,5 @@
-import ./audit { Stage }
 import ./crossing { Temperature }
-import ./helpers { minute, readings }
-
-fn kitchen() -> Limits {
-  Limits {
-    stages: [
-      Stage { start: 135, target: 70, allowed: 2h },
-      Stage { start: 70, target: 41, allowed: 4h },
-    ],
-    max_gap: 1h,
-    cooking: Cooking { cooked: 165, max_heating: 2h },
-  }
-}
+import ./helpers { kitchen, minute, readings }
 
 // Goes on from the last pair to cool well within the limits.
 fn then_cooled(pairs: [(Int, Temperature)]) -> List<Reading> {
