@@ -2,8 +2,11 @@
 import ./crossing { Temperature, Time }
 import ./curve { Point }
 
-// A reading at or above `cooked` is hot.
-pub data Cooking { cooked: Temperature, max_heating: Duration } where max_heating > 0s
+pub type Reheats = Int where 0 <= it <= 9
+
+// A reading at or above `cooked` is hot. Only a batch's first `reheats` reheats restart its clocks.
+pub data Cooking { cooked: Temperature, max_heating: Duration, reheats: Reheats = 0 }
+  where max_heating > 0s
 
 // Readings that share a time are hot only if all of them are.
 pub fn Cooking.is_hot(self, point: Point) -> Bool { point.coldest >= @cooked }

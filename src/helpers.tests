@@ -1,7 +1,7 @@
 import ./audit { Limits, Stage }
 import ./crossing { Temperature }
 import ./curve { Reading }
-import ./heating { Cooking }
+import ./heating { Cooking, Reheats }
 
 pub fn minute(count: Int) -> Moment { Moment.epoch() + count * 1m }
 
@@ -10,13 +10,13 @@ pub fn readings(pairs: [(Int, Temperature)]) -> List<Reading> {
   pairs.map(((count, temperature)) => Reading { time: minute(count), temperature })
 }
 
-pub fn kitchen() -> Limits {
+pub fn kitchen(reheats: Reheats = 0) -> Limits {
   Limits {
     stages: [
       Stage { start: 135, target: 70, allowed: 2h },
       Stage { start: 70, target: 41, allowed: 4h },
     ],
     max_gap: 1h,
-    cooking: Cooking { cooked: 165, max_heating: 2h },
+    cooking: Cooking { cooked: 165, max_heating: 2h, reheats },
   }
 }

@@ -1,18 +1,29 @@
-// Follows a batch through its cook and its cooling, and gives one verdict for all of it.
+// Follows a batch through its cook and its reheats, and gives one verdict for all of it.
 import ./audit { Audit, Limits, Verdict, audit }
+import ./crossing { Time }
 import ./curve { Curve, Reading }
 import ./heating { Cooking, Heating }
+import ./reheat { EarlierCooling, audit_until_reheat }
 
-pub data History { verdict: Verdict, cook: Heating?, last: Audit }
+pub data History { verdict: Verdict, cook: Heating?, earlier: List<EarlierCooling>, last: Audit }
 
 pub fn follow(readings: [Reading], limits: Limits) -> History {
   require readings.size > 0
 
-  cooking = limits.cooking else return conclude(none, audit(readings, limits))
+  cooking = limits.cooking else return conclude(none, [], audit(readings, limits))
   curve = Curve(readings)
   cook = find_cook(curve, limits, cooking)
-  since = cook?.until else curve.points[0].time
-  conclude(cook, audit(readings.filter(reading => reading.time >= since), limits))
+
+  // A reheat's readings end one cooling and begin the next, so they're in both.
+  var since = cook?.until else curve.points[0].time, earlier = List<EarlierCooling>()
+  while earlier.size < cooking.reheats
+      and next_reheat(curve, since, limits, cooking) is some(until) {
+    own = readings.filter(reading => since <= reading.time <= until)
+    earlier.push(audit_until_reheat(own, limits, cooking))
+    since = until
+  }
+
+  conclude(cook, earlier, audit(readings.filter(reading => reading.time >= since), limits))
 }
 
 fn find_cook(curve: Curve, limits: Limits, cooking: Cooking) -> Heating? {
@@ -24,16 +35,26 @@ fn find_cook(curve: Curve, limits: Limits, cooking: Cooking) -> Heating? {
   Heating(first, hot.time, cooking)
 }
 
-// As within one cooling, a wide gap comes first, then a time that's over, and then a missing end.
-fn conclude(cook: Heating?, take last: Audit) -> History {
-  is_too_slow = cook is some(heating) and heating.is_too_slow()
-  verdict: Verdict = if not last.gaps.is_empty() {
-    :unproven
-  } else if is_too_slow {
-    :too_slow
-  } else {
-    last.verdict
-  }
+// The first hot reading after the cooling that began at `since` has started a stage.
+fn next_reheat(curve: Curve, since: Time, limits: Limits, cooking: Cooking) -> Time? {
+  start = limits.highest_start()
+  started = try curve.points.first_where(point => point.time >= since and point.coldest <= start)
+  curve.points.first_where(point => point.time > started.time and cooking.is_hot(point))?.time
+}
 
-  History { verdict, cook, last }
+// As within one cooling, a wide gap comes first, then a time that's over, and then a missing end.
+fn conclude(take cook: Heating?, take earlier: List<EarlierCooling>, take last: Audit) -> History {
+  has_wide_gap = not last.gaps.is_empty() or earlier.any(cooling => not cooling.gaps.is_empty())
+  is_too_slow = last.verdict is :too_slow
+    or (cook is some(heating) and heating.is_too_slow())
+    or earlier.any(cooling => cooling.is_too_slow())
+  misses_an_end = last.verdict is :unproven or earlier.any(cooling => cooling.misses_a_start())
+  History { verdict: verdict_of(has_wide_gap, is_too_slow, misses_an_end), cook, earlier, last }
+}
+
+table verdict_of(has_wide_gap: Bool, is_too_slow: Bool, misses_an_end: Bool) -> Verdict {
+  true | _    | _     => :unproven
+  _    | true | _     => :too_slow
+  _    | _    | true  => :unproven
+  _    | _    | false => :pass
 }

@@ -1,4 +1,5 @@
 import ./crossing { Temperature }
+import ./heating { Reheats }
 import ./helpers { kitchen, minute, readings }
 
 // Goes on from the last pair to cool well within the limits.
@@ -34,4 +35,51 @@ test "a slow cook comes after a wide gap, and before a missing end" {
   expect follow(readings([(0, 40), (121, 165), (182, 41)]), kitchen()).verdict == :unproven
   expect follow(readings([(0, 40), (121, 165)]), kitchen()).verdict == :too_slow
   expect follow(readings([(0, 40), (120, 165)]), kitchen()).verdict == :unproven
+}
+
+fn reheats(pairs: [(Int, Temperature)], allowed: Reheats) -> List<Moment> {
+  follow(readings(pairs), kitchen(allowed)).earlier.map(cooling => cooling.reheat)
+}
+
+test "a reheat is the next hot reading once a stage has started" {
+  expect reheats([(0, 170), (10, 136), (20, 170)], 9) == []
+  expect reheats([(0, 170), (10, 135), (20, 164), (30, 165), (40, 170)], 9) == [minute(30)]
+  expect reheats([(0, 40), (10, 170), (20, 150), (30, 170)], 9) == []
+  expect reheats([(0, 170), (10, 170), (10, 135), (20, 170), (20, 164), (30, 170)], 9)
+    == [minute(30)]
+}
+
+test "only the first reheats count" {
+  allowed = each(0..=9)
+  var log = List<(Int, Temperature)>()
+  for at in 0..12 { log.extend([(at * 20, 100), (at * 20 + 10, 170)]) }
+  expect reheats(log, allowed) == List.filled_by(allowed, at => minute(30 + at * 20))
+}
+
+test "a reheat saves only food that's caught in time" {
+  caught = then_cooled([(0, 135), (60, 105), (90, 98), (120, 165)])
+  expect follow(caught, kitchen(1)).verdict == :pass
+  expect follow(caught, kitchen(0)).verdict == :too_slow
+  expect follow(then_cooled([(0, 135), (60, 105), (90, 98), (121, 212)]), kitchen(1)).verdict
+    == :too_slow
+}
+
+test "a gap in any cooling comes before a time that's over in any other" {
+  slow: List<(Int, Temperature)> = [(0, 135), (60, 105), (90, 98), (121, 170)]
+  expect follow(readings(slow + [(182, 41)]), kitchen(1)).verdict == :unproven
+  expect follow(readings(slow), kitchen(1)).verdict == :too_slow
+
+  sparse: List<(Int, Temperature)> = [
+    (0, 135),
+    (61, 170),
+    (70, 135),
+    (130, 105),
+    (190, 90),
+    (200, 41),
+  ]
+  expect follow(readings(sparse), kitchen(1)).verdict == :unproven
+}
+
+test "a start that an earlier cooling misses leaves the batch unproven" {
+  expect follow(then_cooled([(0, 130), (0, 140), (30, 170)]), kitchen(1)).verdict == :unproven
 }
