@@ -24,6 +24,9 @@ test "an option that's missing is named" with scenarios {
   (options, message) = each(
     ("--cooked 165", "--cooked needs --max-heating"),
     ("--max-heating 2h", "--max-heating needs --cooked"),
+    ("--cooked 165 --reheats 1", "--cooked needs --max-heating"),
+    ("--max-heating 2h --reheats 1", "--max-heating needs --cooked"),
+    ("--reheats {each(0, 1)}", "--reheats needs --cooked and --max-heating"),
   )
   with_log(cooled, () => {
     expect run_command("{usual} {options}")
@@ -35,6 +38,7 @@ test "an option that's wrong is named" with scenarios {
   (others, wrong, value) = each(
     ("--max-heating 2h", "--cooked", each("135", "100", "hot", "1000001", "165 --cooked 165")),
     ("--cooked 165", "--max-heating", each("0s", "-1h", "2", "2h --max-heating 2h")),
+    ("--cooked 165 --max-heating 2h", "--reheats", each("-1", "10", "1.5", "", "1 --reheats 1")),
   )
   with_log(cooled, () => {
     result = run_command("{usual} {others} {wrong} {value}")
@@ -138,4 +142,159 @@ test "a cook is timed to its first hot reading, and a batch that's never hot has
 
     """
   expect_report(log, "", 1, report)
+}
+
+test "a slow pot that's reheated in time passes" with scenarios {
+  log = """
+    batch,time,temperature
+    rice,2027-01-05 14:00,135
+    rice,2027-01-05 15:00,105
+    rice,2027-01-05 15:30,98
+    rice,2027-01-05 16:00,165
+    rice,2027-01-05 16:30,135
+    rice,2027-01-05 17:30,70
+    rice,2027-01-05 18:30,41
+
+    """
+  report = """
+    Cooling audit, allowing up to 1h between readings
+    Cooked at 165, allowing up to 2h of heating and 1 reheat
+
+    Batch rice: PASS
+      Stage  Start  Target  Took  Allowed  Result
+          1    135      70  2h    2h       reheated in time
+          1    135      70  1h    2h       in time
+          2     70      41  1h    4h       in time
+
+      Line  Time                        Temperature  Note
+         2  2027-01-05 14:00:00 +00:00          135
+            2027-01-05 14:00:00 +00:00          135  stage 1 starts
+         3  2027-01-05 15:00:00 +00:00          105
+         4  2027-01-05 15:30:00 +00:00           98
+         5  2027-01-05 16:00:00 +00:00          165  reheated
+         6  2027-01-05 16:30:00 +00:00          135
+            2027-01-05 16:30:00 +00:00          135  stage 1 starts
+         7  2027-01-05 17:30:00 +00:00           70
+            2027-01-05 17:30:00 +00:00           70  stage 1 finishes
+            2027-01-05 17:30:00 +00:00           70  stage 2 starts
+         8  2027-01-05 18:30:00 +00:00           41
+            2027-01-05 18:30:00 +00:00           41  stage 2 finishes
+
+    1 batch: 1 passed, 0 failed as too slow, 0 failed as unproven
+
+    """
+  expect_report(log, "--reheats 1", 0, report)
+}
+
+test "a reheat that's late, or whose readings disagree, saves nothing" with scenarios {
+  log = """
+    batch,time,temperature
+    rice,2027-01-05 14:00,135
+    rice,2027-01-05 15:00,105
+    rice,2027-01-05 15:30,98
+    rice,2027-01-05 16:01,170
+    rice,2027-01-05 16:30,135
+    rice,2027-01-05 17:30,70
+    rice,2027-01-05 18:30,41
+    beans,2027-01-05 14:00,135
+    beans,2027-01-05 15:00,105
+    beans,2027-01-05 15:30,170
+    beans,2027-01-05 15:30,164
+    beans,2027-01-05 16:00,135
+    beans,2027-01-05 17:00,70
+    beans,2027-01-05 18:00,41
+
+    """
+  report = """
+    Cooling audit, allowing up to 1h between readings
+    Cooked at 165, allowing up to 2h of heating and 1 reheat
+
+    Batch rice: FAIL (too slow)
+      Stage  Start  Target  Took   Allowed  Result
+          1    135      70  2h 1m  2h       too slow
+          1    135      70  1h     2h       in time
+          2     70      41  1h     4h       in time
+
+      Line  Time                        Temperature  Note
+         2  2027-01-05 14:00:00 +00:00          135
+            2027-01-05 14:00:00 +00:00          135  stage 1 starts
+         3  2027-01-05 15:00:00 +00:00          105
+         4  2027-01-05 15:30:00 +00:00           98
+         5  2027-01-05 16:01:00 +00:00          170  reheated
+         6  2027-01-05 16:30:00 +00:00          135
+            2027-01-05 16:30:00 +00:00          135  stage 1 starts
+         7  2027-01-05 17:30:00 +00:00           70
+            2027-01-05 17:30:00 +00:00           70  stage 1 finishes
+            2027-01-05 17:30:00 +00:00           70  stage 2 starts
+         8  2027-01-05 18:30:00 +00:00           41
+            2027-01-05 18:30:00 +00:00           41  stage 2 finishes
+
+    Batch beans: FAIL (too slow)
+      Stage  Start  Target  Took  Allowed  Result
+          1    135      70  3h    2h       too slow
+          2     70      41  1h    4h       in time
+
+      Line  Time                        Temperature  Note
+         9  2027-01-05 14:00:00 +00:00          135
+            2027-01-05 14:00:00 +00:00          135  stage 1 starts
+        10  2027-01-05 15:00:00 +00:00          105
+        11  2027-01-05 15:30:00 +00:00          170
+        12  2027-01-05 15:30:00 +00:00          164  same time as line 11
+        13  2027-01-05 16:00:00 +00:00          135
+        14  2027-01-05 17:00:00 +00:00           70
+            2027-01-05 17:00:00 +00:00           70  stage 1 finishes
+            2027-01-05 17:00:00 +00:00           70  stage 2 starts
+        15  2027-01-05 18:00:00 +00:00           41
+            2027-01-05 18:00:00 +00:00           41  stage 2 finishes
+
+    2 batches: 0 passed, 2 failed as too slow, 0 failed as unproven
+
+    """
+  expect_report(log, "--reheats 1", 1, report)
+}
+
+test "a reheat past the last that counts restarts nothing" with scenarios {
+  log = """
+    batch,time,temperature
+    rice,2027-01-05 12:00,135
+    rice,2027-01-05 13:00,100
+    rice,2027-01-05 13:30,170
+    rice,2027-01-05 14:00,135
+    rice,2027-01-05 15:00,100
+    rice,2027-01-05 15:30,170
+    rice,2027-01-05 16:00,135
+    rice,2027-01-05 17:00,70
+    rice,2027-01-05 18:00,41
+
+    """
+  report = """
+    Cooling audit, allowing up to 1h between readings
+    Cooked at 165, allowing up to 2h of heating and 1 reheat
+
+    Batch rice: FAIL (too slow)
+      Stage  Start  Target  Took    Allowed  Result
+          1    135      70  1h 30m  2h       reheated in time
+          1    135      70  3h      2h       too slow
+          2     70      41  1h      4h       in time
+
+      Line  Time                        Temperature  Note
+         2  2027-01-05 12:00:00 +00:00          135
+            2027-01-05 12:00:00 +00:00          135  stage 1 starts
+         3  2027-01-05 13:00:00 +00:00          100
+         4  2027-01-05 13:30:00 +00:00          170  reheated
+         5  2027-01-05 14:00:00 +00:00          135
+            2027-01-05 14:00:00 +00:00          135  stage 1 starts
+         6  2027-01-05 15:00:00 +00:00          100
+         7  2027-01-05 15:30:00 +00:00          170
+         8  2027-01-05 16:00:00 +00:00          135
+         9  2027-01-05 17:00:00 +00:00           70
+            2027-01-05 17:00:00 +00:00           70  stage 1 finishes
+            2027-01-05 17:00:00 +00:00           70  stage 2 starts
+        10  2027-01-05 18:00:00 +00:00           41
+            2027-01-05 18:00:00 +00:00           41  stage 2 finishes
+
+    1 batch: 0 passed, 1 failed as too slow, 0 failed as unproven
+
+    """
+  expect_report(log, "--reheats 1", 1, report)
 }

@@ -5,7 +5,7 @@ import ./curve { Point }
 pub type Reheats = Int where 0 <= it <= 9
 
 // A reading at or above `cooked` is hot. Only a batch's first `reheats` reheats restart its clocks.
-pub data Cooking { cooked: Temperature, max_heating: Duration, reheats: Reheats = 0 }
+pub data Cooking { cooked: Temperature, max_heating: Duration, reheats: Reheats }
   where max_heating > 0s
 
 // Readings that share a time are hot only if all of them are.

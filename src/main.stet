@@ -8,7 +8,7 @@ import tzdata
 import zone { Zone }
 import ./audit { Limits, Verdict }
 import ./crossing { Temperature }
-import ./heating { Cooking }
+import ./heating { Cooking, Reheats }
 import ./history { History, follow }
 import ./log_file { Batch, has_distinct_names }
 import ./report
@@ -33,6 +33,7 @@ data Options {
   coldest: Temperature = -100,  // the lowest reading to believe, in the log's own scale
   cooked: Temperature?,  // the temperature at which food is hot, to follow it through its cook
   max_heating: TimeLimit?,  // the longest acceptable time to get food up to --cooked
+  reheats: Reheats?,  // how many reheats may restart a batch's clocks, which is 0 if left out
 }
 
 Options is cli.Cli {
@@ -40,7 +41,8 @@ Options is cli.Cli {
   stages as "--stages FILE",
   zone as "--zone NAME",
   coldest as "--coldest TEMP",
-  cooked as "--cooked TEMP"
+  cooked as "--cooked TEMP",
+  reheats as "--reheats N"
 }
 
 type Refusal { message: Text }
@@ -69,9 +71,14 @@ fn load<T: Owned>(file: cli.File, parse: fn(Str) -> T fails BadInput) -> T {
 
 fn read_cooking(options: Options) -> Cooking? {
   match (options.cooked, options.max_heating) {
-    (some(cooked), some(max_heating)) => Cooking { cooked, max_heating }
+    (some(cooked), some(max_heating)) => {
+      Cooking { cooked, max_heating, reheats: options.reheats else 0 }
+    }
     (some(_), none) => fail Refusal { message: "--cooked needs --max-heating" }
     (none, some(_)) => fail Refusal { message: "--max-heating needs --cooked" }
+    (none, none) if options.reheats is not none => {
+      fail Refusal { message: "--reheats needs --cooked and --max-heating" }
+    }
     (none, none) => none
   }
 }

@@ -11,8 +11,8 @@ import ./wording { degrees, length }
 pub fn heading(limits: Limits) -> Text {
   var text = "Cooling audit, allowing up to {length(limits.max_gap)} between readings\n"
   if limits.cooking is some(cooking) {
-    text.add("Cooked at {degrees(cooking.cooked)}, ")
-    text.add("allowing up to {length(cooking.max_heating)} of heating and 0 reheats\n")
+    text.add("Cooked at {degrees(cooking.cooked)}, allowing up to {length(cooking.max_heating)} ")
+    text.add("of heating and {cooking.reheats.with_noun("reheat", "reheats")}\n")
   }
 
   text + "\n"
@@ -42,7 +42,20 @@ table label(verdict: Verdict) -> Str {
 fn stage_table(history: History) -> Text {
   var rows: List<List<Text>> = [["Stage", "Start", "Target", "Took", "Allowed", "Result"]]
   if history.cook is some(cook) { rows.push(heating_row("cook", cook)) }
-  for index, checked in history.last.stages { rows.push(stage_row(index + 1, checked)) }
+  for cooling in history.earlier {
+    for index, stage in cooling.stages {
+      if stage is some(checked) {
+        rows.push(stage_row(index + 1, checked, ends_in_reheat: true))
+      }
+    }
+
+    if cooling.heating is some(heating) { rows.push(heating_row("reheat", heating)) }
+  }
+
+  for index, checked in history.last.stages {
+    rows.push(stage_row(index + 1, checked, ends_in_reheat: false))
+  }
+
   unicode.format_table(rows, [:right, :right, :right])
 }
 
@@ -57,19 +70,22 @@ fn heating_row(name: Str, heating: Heating) -> List<Text> {
   ]
 }
 
-fn stage_row(number: Int, checked: StageResult) -> List<Text> {
+fn stage_row(number: Int, checked: StageResult, ends_in_reheat: Bool) -> List<Text> {
+  is_reheated = ends_in_reheat and checked.timing.finish is :after_log
+  has_both_ends = checked.timing.is_complete() or (is_reheated and checked.timing.start is :at(_))
   took = length(checked.timing.elapsed)
   [
     "{number}",
     degrees(checked.stage.start),
     degrees(checked.stage.target),
-    if checked.timing.is_complete() { took } else { "{took} logged" },
+    if has_both_ends { took } else { "{took} logged" },
     length(checked.stage.allowed),
-    findings(checked),
+    findings(checked, is_reheated),
   ]
 }
 
-fn findings(checked: StageResult) -> Text {
+// A stage that was timed until a reheat needn't finish.
+fn findings(checked: StageResult, is_reheated: Bool) -> Text {
   start = degrees(checked.stage.start)
   var found = List<Text>()
   if checked.has_wide_gap { found.push("gap too wide") }
@@ -78,11 +94,14 @@ fn findings(checked: StageResult) -> Text {
     (:after_log, _) => found.push("log never gets down to {start}")
     (began, ended) => {
       if began is :before_log { found.push("log begins below {start}") }
-      if ended is :after_log { found.push("log ends above {degrees(checked.stage.target)}") }
+      if ended is :after_log and not is_reheated {
+        found.push("log ends above {degrees(checked.stage.target)}")
+      }
     }
   }
 
-  if found.is_empty() { "in time" } else { found.join(", ") }
+  if not found.is_empty() { return found.join(", ") }
+  if is_reheated { "reheated in time" } else { "in time" }
 }
 
 fn indented(text: Str) -> Text { text.lines().map(line => "  {line}\n").join("") }

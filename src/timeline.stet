@@ -1,7 +1,7 @@
 // Lists the readings behind a verdict in order of time, with the crossings and gaps among them.
 import unicode
 import zone
-import ./audit { Audit }
+import ./audit { StageResult }
 import ./crossing { Temperature }
 import ./gaps { Gap }
 import ./history { History }
@@ -18,7 +18,7 @@ pub fn table_of(entries: [Entry], history: History) -> Text {
     entries.sorted_by(entry => (entry.reading.time, -entry.reading.temperature.units, entry.line))
   var rows: List<List<Text>> = [["Line", "Time", "Temperature", "Note"]]
   var previous: Entry? = none
-  for (moment, event) in events(in_order, history.last) {
+  for (moment, event) in events(in_order, history) {
     match event {
       :logged(entry) => {
         note = if previous is some(before) { remarks(before, entry, history) } else { "" }
@@ -44,22 +44,32 @@ pub fn table_of(entries: [Entry], history: History) -> Text {
 }
 
 // The sort is stable, so at any one moment the readings come first, then crossings, then a gap.
-fn events(entries: [Entry], checked: Audit) -> List<(Moment, Event)> {
+fn events(entries: [Entry], history: History) -> List<(Moment, Event)> {
   var found = List<(Moment, Event)>()
   for entry in entries { found.push((entry.reading.time, :logged(entry))) }
-  for index, result in checked.stages {
-    if result.timing.start is :at(moment) {
-      found.push((moment, :crossed(result.stage.start, "stage {index + 1} starts")))
-    }
-
-    if result.timing.finish is :at(moment) {
-      found.push((moment, :crossed(result.stage.target, "stage {index + 1} finishes")))
+  for cooling in history.earlier {
+    for index, stage in cooling.stages {
+      if stage is some(result) { add_crossings(edit found, index + 1, result) }
     }
   }
 
-  for gap in checked.gaps { found.push((gap.since, :gap(gap))) }
+  for index, result in history.last.stages { add_crossings(edit found, index + 1, result) }
+  for gap in history.earlier.flat_map(cooling => cooling.gaps) + history.last.gaps {
+    found.push((gap.since, :gap(gap)))
+  }
+
   found.sort_by(((moment, _)) => moment)
   found
+}
+
+fn add_crossings(edit found: List<(Moment, Event)>, number: Int, result: StageResult) {
+  if result.timing.start is :at(moment) {
+    found.push((moment, :crossed(result.stage.start, "stage {number} starts")))
+  }
+
+  if result.timing.finish is :at(moment) {
+    found.push((moment, :crossed(result.stage.target, "stage {number} finishes")))
+  }
 }
 
 fn remarks(before: Entry, entry: Entry, history: History) -> Text {
@@ -67,6 +77,8 @@ fn remarks(before: Entry, entry: Entry, history: History) -> Text {
   if history.cook is some(cook) and entry.reading.time <= cook.until {
     return if entry.reading.time == cook.until { "cooked" } else { "" }
   }
+
+  if history.earlier.any(cooling => cooling.reheat == entry.reading.time) { return "reheated" }
 
   var notes = List<Text>()
   for result in history.last.stages {
