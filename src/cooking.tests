@@ -298,3 +298,203 @@ test "a reheat past the last that counts restarts nothing" with scenarios {
     """
   expect_report(log, "--reheats 1", 1, report)
 }
+
+test "heating from cold storage is timed from the last cold reading" with scenarios {
+  log = """
+    batch,time,temperature
+    stew,2027-01-05 12:00,60
+    stew,2027-01-05 13:00,180
+    stew,2027-01-05 14:00,135
+    stew,2027-01-05 15:00,70
+    stew,2027-01-05 16:00,40
+    stew,2027-01-06 09:00,38
+    stew,2027-01-06 10:30,120
+    stew,2027-01-06 11:00,168
+    stew,2027-01-06 12:00,135
+    stew,2027-01-06 13:00,70
+    stew,2027-01-06 14:00,41
+    chili,2027-01-05 14:00,135
+    chili,2027-01-05 15:00,70
+    chili,2027-01-05 16:00,40
+    chili,2027-01-06 10:00,168
+    chili,2027-01-06 11:00,135
+    chili,2027-01-06 12:00,70
+    chili,2027-01-06 13:00,41
+
+    """
+  report = """
+    Cooling audit, allowing up to 1h between readings
+    Cooked at 165, allowing up to 2h of heating and 1 reheat
+
+    Batch stew: PASS
+       Stage  Start  Target  Took  Allowed  Result
+        cook     60     165  1h    2h       in time
+           1    135      70  1h    2h       in time
+           2     70      41  58m   4h       in time
+      reheat     38     165  2h    2h       in time
+           1    135      70  1h    2h       in time
+           2     70      41  1h    4h       in time
+
+      Line  Time                        Temperature  Note
+         2  2027-01-05 12:00:00 +00:00           60
+         3  2027-01-05 13:00:00 +00:00          180  cooked
+         4  2027-01-05 14:00:00 +00:00          135
+            2027-01-05 14:00:00 +00:00          135  stage 1 starts
+         5  2027-01-05 15:00:00 +00:00           70
+            2027-01-05 15:00:00 +00:00           70  stage 1 finishes
+            2027-01-05 15:00:00 +00:00           70  stage 2 starts
+            2027-01-05 15:58:00 +00:00           41  stage 2 finishes
+         6  2027-01-05 16:00:00 +00:00           40
+         7  2027-01-06 09:00:00 +00:00           38
+         8  2027-01-06 10:30:00 +00:00          120  back above 70, back above 41
+         9  2027-01-06 11:00:00 +00:00          168  reheated
+        10  2027-01-06 12:00:00 +00:00          135
+            2027-01-06 12:00:00 +00:00          135  stage 1 starts
+        11  2027-01-06 13:00:00 +00:00           70
+            2027-01-06 13:00:00 +00:00           70  stage 1 finishes
+            2027-01-06 13:00:00 +00:00           70  stage 2 starts
+        12  2027-01-06 14:00:00 +00:00           41
+            2027-01-06 14:00:00 +00:00           41  stage 2 finishes
+
+    Batch chili: FAIL (too slow)
+       Stage  Start  Target  Took  Allowed  Result
+           1    135      70  1h    2h       in time
+           2     70      41  58m   4h       in time
+      reheat     40     165  18h   2h       too slow
+           1    135      70  1h    2h       in time
+           2     70      41  1h    4h       in time
+
+      Line  Time                        Temperature  Note
+        13  2027-01-05 14:00:00 +00:00          135
+            2027-01-05 14:00:00 +00:00          135  stage 1 starts
+        14  2027-01-05 15:00:00 +00:00           70
+            2027-01-05 15:00:00 +00:00           70  stage 1 finishes
+            2027-01-05 15:00:00 +00:00           70  stage 2 starts
+            2027-01-05 15:58:00 +00:00           41  stage 2 finishes
+        15  2027-01-05 16:00:00 +00:00           40
+        16  2027-01-06 10:00:00 +00:00          168  reheated
+        17  2027-01-06 11:00:00 +00:00          135
+            2027-01-06 11:00:00 +00:00          135  stage 1 starts
+        18  2027-01-06 12:00:00 +00:00           70
+            2027-01-06 12:00:00 +00:00           70  stage 1 finishes
+            2027-01-06 12:00:00 +00:00           70  stage 2 starts
+        19  2027-01-06 13:00:00 +00:00           41
+            2027-01-06 13:00:00 +00:00           41  stage 2 finishes
+
+    2 batches: 1 passed, 1 failed as too slow, 0 failed as unproven
+
+    """
+  expect_report(log, "--reheats 1", 1, report)
+}
+
+test "a reheat excuses neither a gap before it nor an unfinished last cooling" with scenarios {
+  log = """
+    batch,time,temperature
+    gravy,2027-01-05 14:00,135
+    gravy,2027-01-05 15:00,70
+    gravy,2027-01-05 16:00,58
+    gravy,2027-01-05 17:00,55
+    gravy,2027-01-05 17:30,120
+    gravy,2027-01-05 18:00,170
+    gravy,2027-01-05 18:30,135
+    gravy,2027-01-05 19:30,70
+    gravy,2027-01-05 20:30,41
+    stock,2027-01-05 14:00,135
+    stock,2027-01-05 14:30,110
+    stock,2027-01-05 15:45,170
+    stock,2027-01-05 16:00,135
+    stock,2027-01-05 17:00,70
+    stock,2027-01-05 18:00,41
+    curry,2027-01-05 14:00,135
+    curry,2027-01-05 15:00,100
+    curry,2027-01-05 15:30,170
+    curry,2027-01-05 16:00,150
+
+    """
+  report = """
+    Cooling audit, allowing up to 1h between readings
+    Cooked at 165, allowing up to 2h of heating and 2 reheats
+
+    Batch gravy: PASS
+       Stage  Start  Target  Took  Allowed  Result
+           1    135      70  1h    2h       in time
+           2     70      41  3h    4h       reheated in time
+      reheat     55     165  1h    2h       in time
+           1    135      70  1h    2h       in time
+           2     70      41  1h    4h       in time
+
+      Line  Time                        Temperature  Note
+         2  2027-01-05 14:00:00 +00:00          135
+            2027-01-05 14:00:00 +00:00          135  stage 1 starts
+         3  2027-01-05 15:00:00 +00:00           70
+            2027-01-05 15:00:00 +00:00           70  stage 1 finishes
+            2027-01-05 15:00:00 +00:00           70  stage 2 starts
+         4  2027-01-05 16:00:00 +00:00           58
+         5  2027-01-05 17:00:00 +00:00           55
+         6  2027-01-05 17:30:00 +00:00          120  back above 70
+         7  2027-01-05 18:00:00 +00:00          170  reheated
+         8  2027-01-05 18:30:00 +00:00          135
+            2027-01-05 18:30:00 +00:00          135  stage 1 starts
+         9  2027-01-05 19:30:00 +00:00           70
+            2027-01-05 19:30:00 +00:00           70  stage 1 finishes
+            2027-01-05 19:30:00 +00:00           70  stage 2 starts
+        10  2027-01-05 20:30:00 +00:00           41
+            2027-01-05 20:30:00 +00:00           41  stage 2 finishes
+
+    Batch stock: FAIL (unproven)
+      Stage  Start  Target  Took    Allowed  Result
+          1    135      70  1h 45m  2h       gap too wide
+          1    135      70  1h      2h       in time
+          2     70      41  1h      4h       in time
+
+      Line  Time                        Temperature  Note
+        11  2027-01-05 14:00:00 +00:00          135
+            2027-01-05 14:00:00 +00:00          135  stage 1 starts
+        12  2027-01-05 14:30:00 +00:00          110
+                                                     gap too wide: no reading for 1h 15m
+        13  2027-01-05 15:45:00 +00:00          170  reheated
+        14  2027-01-05 16:00:00 +00:00          135
+            2027-01-05 16:00:00 +00:00          135  stage 1 starts
+        15  2027-01-05 17:00:00 +00:00           70
+            2027-01-05 17:00:00 +00:00           70  stage 1 finishes
+            2027-01-05 17:00:00 +00:00           70  stage 2 starts
+        16  2027-01-05 18:00:00 +00:00           41
+            2027-01-05 18:00:00 +00:00           41  stage 2 finishes
+
+    Batch curry: FAIL (unproven)
+      Stage  Start  Target  Took       Allowed  Result
+          1    135      70  1h 30m     2h       reheated in time
+          1    135      70  0s logged  2h       log never gets down to 135
+          2     70      41  0s logged  4h       log never gets down to 70
+
+      Line  Time                        Temperature  Note
+        17  2027-01-05 14:00:00 +00:00          135
+            2027-01-05 14:00:00 +00:00          135  stage 1 starts
+        18  2027-01-05 15:00:00 +00:00          100
+        19  2027-01-05 15:30:00 +00:00          170  reheated
+        20  2027-01-05 16:00:00 +00:00          150
+
+    3 batches: 1 passed, 0 failed as too slow, 2 failed as unproven
+
+    """
+  expect_report(log, "--reheats 2", 1, report)
+}
+
+test "an earlier stage keeps its number, and says if the log misses its start" with scenarios {
+  log = """
+    batch,time,temperature
+    soup,2027-01-05 14:00,130
+    soup,2027-01-05 14:00,140
+    soup,2027-01-05 14:30,170
+    soup,2027-01-05 14:30,180
+
+    """
+  with_log(log, () => {
+    write_file("stages.csv", "start,target,allowed\n70,41,4h\n135,70,2h\n")
+    report = run_command("{usual} --cooked 165 --max-heating 2h --reheats 1").stdout
+    expect report.contains(
+      "Result\n      2    135      70  30m logged  2h       log begins below 135\n"
+    )
+    expect report.contains("180  reheated\n") and report.contains("170  same time as line 5\n")
+  })
+}
