@@ -4,6 +4,7 @@ import random { Rng }
 import ./audit { Limits, Stage }
 import ./crossing { Degrees, Temperature }
 import ./curve { Reading }
+import ./heating { Cooking, Reheats }
 
 // A whole number and a fraction, in millionths.
 fn with_fraction(edit rng: Rng, whole: Int) -> Int {
@@ -46,6 +47,62 @@ pub fn draw_readings(edit rng: Rng, origin: Moment) -> List<Reading> {
     if rng.chance(0.85) {
       second += rng.between(1, 4)
       time = origin + draw_seconds(edit rng, second)
+    }
+  }
+
+  rng.shuffle(edit readings)
+  readings
+}
+
+// Limits that follow a pot. The cooked temperature may be the least step above the highest start.
+pub fn draw_cooking_limits(edit rng: Rng) -> Limits {
+  limits = draw_limits(edit rng)
+  highest = limits.stages.map(stage => stage.start.units).max() else panic("there's a stage")
+  above = rng.between(0, 1)
+  max_heating = rng.between(3, 12)
+  cooking = Cooking {
+    cooked: Degrees.units(highest + max(with_fraction(edit rng, above), 1)),
+    max_heating: draw_seconds(edit rng, max_heating),
+    reheats: Reheats(rng.between(0, 3)),
+  }
+
+  Limits { ..limits, cooking }
+}
+
+// The food goes up and down a few times, and may turn at any level. Some readings share a time,
+// and some are exactly at one of the limits.
+pub fn draw_pot(edit rng: Rng, origin: Moment, limits: Limits) -> List<Reading> {
+  var turns = List<Int>()
+  if rng.chance(0.5) { turns.push(rng.between(-5, 4)) }
+  for _ in 0..rng.between(0, 2) {
+    turns.push(if rng.chance(0.8) { 8 } else { rng.between(0, 7) })
+    turns.push(rng.between(-6, 3))
+  }
+
+  turns.push(8)
+  turns.push(if rng.chance(0.9) { -5 } else { rng.between(-3, 8) })
+
+  var thresholds = limits.stages.flat_map(stage => [stage.start, stage.target])
+  if limits.cooking is some(cooking) { thresholds.push(cooking.cooked) }
+
+  var readings = List<Reading>(), second = 0, level = turns[0]
+  var time = origin + draw_seconds(edit rng, second)
+  for turn in turns {
+    loop {
+      level += (turn - level).clamp(-rng.between(1, 5), rng.between(1, 6))
+      temperature = if rng.chance(0.08) {
+        thresholds[rng.below(thresholds.size)]
+      } else {
+        draw_degrees(edit rng, level)
+      }
+
+      readings.push(Reading { time, temperature })
+      if rng.chance(0.9) {
+        second += if rng.chance(0.05) { 6 } else { rng.between(1, 2) }
+        time = origin + draw_seconds(edit rng, second)
+      }
+
+      if level == turn { break }
     }
   }
 
