@@ -3,8 +3,10 @@
 import random { Rng }
 import ./audit { Limits, Stage, Verdict }
 import ./curve { Reading }
-import ./drawn { draw_limits, draw_readings }
-import ./model { Outcome, StageOutcome, modeled }
+import ./drawn { draw_cooking_limits, draw_limits, draw_pot, draw_readings }
+import ./heating { Cooking }
+import ./history_model { Rise, Story, modeled_story }
+import ./model { StageOutcome }
 
 // In `report`, the words of a line have one space between them.
 pub data Case {
@@ -19,20 +21,25 @@ pub data Case {
 // A row of the log, whose time is written `offset` ahead of UTC.
 pub data Row { batch: Text, reading: Reading, offset: Duration = 0s, line: Int = 0 }
 
-// Every log is within a minute of 08:00 UTC on 2027-03-14, when Chicago's clocks go forward.
+// Every log is within minutes of 08:00 UTC on 2027-03-14, when Chicago's clocks go forward.
 fn midnight() -> Moment { Moment.from_seconds(1_804_982_400) }
 
 fn chicago_offset(moment: Moment) -> Duration {
   if moment < midnight() + 8h { -6h } else { -5h }
 }
 
-pub fn draw_case(edit rng: Rng) -> Case {
-  limits = draw_limits(edit rng)
+pub fn draw_case(edit rng: Rng, is_cooked: Bool = false) -> Case {
+  limits = if is_cooked { draw_cooking_limits(edit rng) } else { draw_limits(edit rng) }
+  origin = midnight() + 8h - 10s
   var rows = List<Row>()
   for batch in rng.sample(["soup", "Rice", "beans, red", "phở", "pho", "7"], rng.between(1, 6)) {
-    for reading in draw_readings(edit rng, midnight() + 8h - 10s) {
-      rows.push(Row { batch, reading })
+    readings = if is_cooked {
+      draw_pot(edit rng, origin, limits)
+    } else {
+      draw_readings(edit rng, origin)
     }
+
+    for reading in readings { rows.push(Row { batch, reading }) }
   }
 
   rng.shuffle(edit rows)
@@ -43,8 +50,16 @@ pub fn draw_case(edit rng: Rng) -> Case {
 
   (report, exit_code) = expected_report(rows, limits)
   max_gap = seconds(limits.max_gap)
+  var arguments = "log.csv --stages stages.csv --max-gap {max_gap} --zone America/Chicago"
+  if limits.cooking is some(cooking) {
+    arguments.add(
+      " --cooked {number(cooking.cooked.units)} --max-heating {seconds(cooking.max_heating)}"
+    )
+    if cooking.reheats > 0 or rng.chance(0.5) { arguments.add(" --reheats {cooking.reheats}") }
+  }
+
   Case {
-    arguments: "log.csv --stages stages.csv --max-gap {max_gap} --zone America/Chicago",
+    arguments,
     stages_csv: "start,target,allowed\n{stage_lines.join("")}",
     log_csv,
     rows,
@@ -90,20 +105,39 @@ fn expected_report(rows: [Row], limits: Limits) -> (Text, Int) {
   var names = List<Text>(), verdicts = List<Verdict>()
   for row in rows { names.push_unique(row.batch) }
 
-  var text = "Cooling audit, allowing up to {seconds(limits.max_gap)} between readings\n\n"
+  var text = "Cooling audit, allowing up to {seconds(limits.max_gap)} between readings\n"
+  if limits.cooking is some(cooking) {
+    text.add(
+      "Cooked at {number(cooking.cooked.units)}, allowing up to {seconds(cooking.max_heating)} "
+    )
+    text.add(
+      "of heating and {cooking.reheats} reheat{if cooking.reheats == 1 { "" } else { "s" }}\n"
+    )
+  }
+
+  text.add("\n")
   for name in names {
     own = rows.filter(row => row.batch == name)
-    outcome = modeled(own.map(row => row.reading), limits)
-    verdicts.push(outcome.verdict)
-    label = match outcome.verdict {
+    story = modeled_story(own.map(row => row.reading), limits)
+    verdicts.push(story.verdict)
+    label = match story.verdict {
       :pass => "PASS"
       :too_slow => "FAIL (too slow)"
       :unproven => "FAIL (unproven)"
     }
 
     text.add("Batch {name}: {label}\nStage Start Target Took Allowed Result\n")
-    for i, stage in limits.stages { text.add("{i + 1} {stage_line(stage, outcome.stages[i])}\n") }
-    text.add("\nLine Time Temperature Note\n{timeline(own, limits.stages, outcome)}\n")
+    text.add(rise_line("cook", story.cook, limits.cooking))
+    for cooling in story.coolings {
+      for i, stage in limits.stages {
+        outcome = cooling.stages[i] else continue
+        text.add("{i + 1} {stage_line(stage, outcome, cooling.reheat is not none)}\n")
+      }
+
+      text.add(rise_line("reheat", cooling.rise, limits.cooking))
+    }
+
+    text.add("\nLine Time Temperature Note\n{timeline(own, limits.stages, story)}\n")
   }
 
   passed = verdicts.count(verdict => verdict is :pass)
@@ -113,7 +147,14 @@ fn expected_report(rows: [Row], limits: Limits) -> (Text, Int) {
   (text, if passed == names.size { 0 } else { 1 })
 }
 
-fn stage_line(stage: Stage, outcome: StageOutcome) -> Text {
+fn rise_line(name: Str, rise: Rise?, cooking: Cooking?) -> Text {
+  (some(timed), some(rules)) = (rise, cooking) else return ""
+  taken = timed.until - timed.since
+  "{name} {number(timed.start.units)} {number(rules.cooked.units)} {seconds(taken)} "
+    + "{seconds(rules.max_heating)} {if taken > rules.max_heating { "too slow" } else { "in time" }}\n"
+}
+
+fn stage_line(stage: Stage, outcome: StageOutcome, is_earlier: Bool) -> Text {
   start = number(stage.start.units)
   target = number(stage.target.units)
   var findings = List<Text>()
@@ -122,21 +163,25 @@ fn stage_line(stage: Stage, outcome: StageOutcome) -> Text {
   if outcome.start is :before_log { findings.push("log begins below {start}") }
   if outcome.start is :after_log {
     findings.push("log never gets down to {start}")
-  } else if outcome.finish is :after_log {
+  } else if outcome.finish is :after_log and not is_earlier {
     findings.push("log ends above {target}")
   }
 
-  if findings.is_empty() { findings.push("in time") }
-  logged = if outcome.start is :at(_) and outcome.finish is :at(_) { "" } else { " logged" }
+  is_finished = outcome.finish is :at(_)
+  if findings.is_empty() {
+    findings.push(if is_finished { "in time" } else { "reheated in time" })
+  }
+
+  logged = if outcome.start is :at(_) and (is_finished or is_earlier) { "" } else { " logged" }
   "{start} {target} {seconds(outcome.taken)}{logged} {seconds(stage.allowed)} {findings.join(", ")}"
 }
 
 // Goes through the moments at which anything happens. A crossing is shown in the offset of the
 // reading above it, or else in that of the one below.
-fn timeline(rows: [Row], stages: [Stage], outcome: Outcome) -> Text {
+fn timeline(rows: [Row], stages: [Stage], story: Story) -> Text {
   var moments = List<Moment>()
   for row in rows { moments.push_unique(row.reading.time) }
-  for timed in outcome.stages {
+  for timed in story.coolings.flat_map(cooling => cooling.stages.filter_map(stage => stage)) {
     for mark in [timed.start, timed.finish] {
       if mark is :at(moment) { moments.push_unique(moment) }
     }
@@ -146,24 +191,27 @@ fn timeline(rows: [Row], stages: [Stage], outcome: Outcome) -> Text {
   var text = "", previous: Row? = none
   for moment in moments.sorted() {
     for row in rows_at(rows, moment) {
-      note = if previous is some(before) { note_on(row, before, stages) } else { "" }
+      note = if previous is some(before) { note_on(row, before, stages, story) } else { "" }
       line = "{row.line} {stamp(moment, row.offset)} {number(row.reading.temperature.units)} {note}"
       text.add("{line.trim()}\n")
       previous = row
     }
 
     when = stamp(moment, (previous else rows_at(rows, began)[0]).offset)
-    for i, stage in stages {
-      if outcome.stages[i].start == :at(moment) {
-        text.add("{when} {number(stage.start.units)} stage {i + 1} starts\n")
-      }
+    for cooling in story.coolings {
+      for i, stage in stages {
+        timed = cooling.stages[i] else continue
+        if timed.start == :at(moment) {
+          text.add("{when} {number(stage.start.units)} stage {i + 1} starts\n")
+        }
 
-      if outcome.stages[i].finish == :at(moment) {
-        text.add("{when} {number(stage.target.units)} stage {i + 1} finishes\n")
+        if timed.finish == :at(moment) {
+          text.add("{when} {number(stage.target.units)} stage {i + 1} finishes\n")
+        }
       }
     }
 
-    for gap in outcome.gaps.filter(gap => gap.since == moment) {
+    for gap in story.coolings.flat_map(cooling => cooling.gaps).filter(gap => gap.since == moment) {
       text.add("gap too wide: no reading for {seconds(gap.until - moment)}\n")
     }
   }
@@ -176,8 +224,11 @@ fn rows_at(rows: [Row], moment: Moment) -> List<Row> {
   rows.filter(row => row.reading.time == moment).sorted_by(row => -row.reading.temperature.units)
 }
 
-fn note_on(row: Row, before: Row, stages: [Stage]) -> Text {
+fn note_on(row: Row, before: Row, stages: [Stage], story: Story) -> Text {
   if before.reading.time == row.reading.time { return "same time as line {before.line}" }
+  if story.cook?.until == row.reading.time { return "cooked" }
+  if story.cook is some(cook) and row.reading.time < cook.until { return "" }
+  if story.coolings.any(cooling => cooling.reheat == row.reading.time) { return "reheated" }
   var passed = List<Int>()
   for stage in stages {
     if before.reading.temperature <= stage.target and row.reading.temperature > stage.target {
@@ -196,8 +247,11 @@ pub fn number(millionths: Int) -> Text {
   text.trim_suffix(".")
 }
 
-// Nothing that's drawn lasts a minute.
-fn seconds(duration: Duration) -> Text { "{number(duration.micros())}s" }
+// Nothing that's drawn lasts an hour.
+fn seconds(duration: Duration) -> Text {
+  rest = "{number((duration % 1m).micros())}s"
+  if duration < 1m { rest } else { "{duration / 1m}m {rest}".trim_suffix(" 0s") }
+}
 
 fn time_of_day(moment: Moment, offset: Duration) -> Text {
   since = moment + offset - midnight()
