@@ -31,6 +31,35 @@ pub spec fn describes(points: [Point], readings: [Reading]) -> Bool {
     }
 }
 
+// Something was logged at `time`, and all of it is at or above `level`.
+pub spec fn is_all_at_least(readings: [Reading], time: Moment, level: Temperature) -> Bool {
+  (any reading in readings { reading.time == time }) and every reading in readings {
+    if reading.time == time { reading.temperature >= level }
+  }
+}
+
+// Something was logged at `time`, and all of it is at or below `level`.
+pub spec fn is_all_at_most(readings: [Reading], time: Moment, level: Temperature) -> Bool {
+  (any reading in readings { reading.time == time }) and every reading in readings {
+    if reading.time == time { reading.temperature <= level }
+  }
+}
+
+// The part of a log from one time to another, with both ends.
+pub fn between(readings: [Reading], since: Time, until: Time) -> List<Reading> {
+  claim every reading in readings {
+    if since <= reading.time <= until { result.has(reading) }
+  }
+
+  claim every reading in result { readings.has(reading) and since <= reading.time <= until }
+
+  readings.filter(reading => since <= reading.time <= until)
+}
+
+pub fn Curve.first_time(self) -> Time { @points[0].time }
+
+pub fn Curve.last_time(self) -> Time { @points[@points.size - 1].time }
+
 pub fn Curve.new(readings: [Reading]) -> Curve {
   require readings.size > 0
   claim describes(result.points, readings)

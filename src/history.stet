@@ -1,7 +1,7 @@
 // Follows a batch through its cook and its reheats, and gives one verdict for all of it.
 import ./audit { Audit, Limits, Verdict, audit }
 import ./crossing { Time }
-import ./curve { Curve, Reading }
+import ./curve { Curve, Reading, between, is_all_at_least }
 import ./heating { Cooking, Heating }
 import ./reheat { EarlierCooling, audit_until_reheat }
 
@@ -15,15 +15,16 @@ pub fn follow(readings: [Reading], limits: Limits) -> History {
   cook = find_cook(curve, limits, cooking)
 
   // A reheat's readings end one cooling and begin the next, so they're in both.
-  var since = cook?.until else curve.points[0].time, earlier = List<EarlierCooling>()
+  var since = cook?.until else curve.first_time(), earlier = List<EarlierCooling>()
   while earlier.size < cooking.reheats
       and next_reheat(curve, since, limits, cooking) is some(until) {
-    own = readings.filter(reading => since <= reading.time <= until)
-    earlier.push(audit_until_reheat(own, limits, cooking))
+    invariant any reading in readings { reading.time == since }
+
+    earlier.push(audit_until_reheat(between(readings, since, until), limits, cooking))
     since = until
   }
 
-  conclude(cook, earlier, audit(readings.filter(reading => reading.time >= since), limits))
+  conclude(cook, earlier, audit(between(readings, since, curve.last_time()), limits))
 }
 
 fn find_cook(curve: Curve, limits: Limits, cooking: Cooking) -> Heating? {

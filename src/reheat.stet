@@ -1,7 +1,7 @@
 // Judges a cooling that a reheat brought to an end.
 import ./audit { Limits, Stage, StageResult }
 import ./crossing { Temperature, Time }
-import ./curve { Curve, Point, Reading }
+import ./curve { Curve, Point, Reading, between, is_all_at_least }
 import ./gaps { Gap, wide_gaps }
 import ./heating { Cooking, Heating }
 import ./timing { measure }
@@ -27,11 +27,12 @@ pub fn EarlierCooling.misses_a_start(self) -> Bool {
 // `readings` are just those of this cooling, and the last of them are the reheat.
 pub fn audit_until_reheat(readings: [Reading], limits: Limits, cooking: Cooking) -> EarlierCooling {
   require readings.size > 0, limits.cooking == cooking
+  proved require is_all_at_least(readings, Curve(readings).last_time(), cooking.cooked)
 
   curve = Curve(readings)
-  reheat = curve.points[curve.points.size - 1].time
+  reheat = curve.last_time()
   target = limits.lowest_target()
-  cooled = Curve(until_last_down_to(readings, curve, target))
+  cooled = Curve(judged_part(readings, curve, target))
   gaps = wide_gaps(cooled, limits.highest_start(), target, limits.max_gap)
   EarlierCooling {
     stages: limits.stages.map(stage => check_stage(readings, curve, stage, limits.max_gap, gaps)),
@@ -48,8 +49,10 @@ fn check_stage(
   max_gap: Duration,
   counted: [Gap],
 ) -> StageResult? {
+  proved require readings.size > 0, curve == Curve(readings)
+
   if curve.points.all(point => point.coldest > stage.start) { return none }
-  judged = Curve(until_last_down_to(readings, curve, stage.target))
+  judged = Curve(judged_part(readings, curve, stage.target))
 
   // A stage can run on after gaps have stopped counting. If any of its gaps counts, the first does.
   first_gap = wide_gaps(judged, stage.start, stage.target, max_gap).first()
@@ -68,9 +71,11 @@ fn heating_start(curve: Curve, stages: [Stage]) -> Point? {
 }
 
 // The log as if it ended at the last reading at or below `target`, or all of it if there's none.
-fn until_last_down_to(readings: [Reading], curve: Curve, target: Temperature) -> List<Reading> {
-  last = last_down_to(curve, target) else return readings
-  readings.filter(reading => reading.time <= last.time)
+fn judged_part(readings: [Reading], curve: Curve, target: Temperature) -> List<Reading> {
+  proved require readings.size > 0, curve == Curve(readings)
+  claim result.size > 0
+
+  between(readings, curve.first_time(), last_down_to(curve, target)?.time else curve.last_time())
 }
 
 fn last_down_to(curve: Curve, target: Temperature) -> Point? {
