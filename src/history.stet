@@ -10,6 +10,23 @@ pub data History { verdict: Verdict, cook: Heating?, earlier: List<EarlierCoolin
 pub fn follow(readings: [Reading], limits: Limits) -> History {
   require readings.size > 0
 
+  // Without the rules for cooking, the whole log is one cooling, whose verdict is the batch's.
+  claim if limits.cooking is none {
+    result.cook is none
+      and result.earlier.is_empty()
+      and result.last == audit(readings, limits)
+      and result.verdict == result.last.verdict
+  }
+
+  // Clocks restart only at a logged hot reading, and no more often than is allowed.
+  claim if limits.cooking is some(cooking) {
+    result.earlier.size <= cooking.reheats
+      and (if result.cook is some(cook) { is_all_at_least(readings, cook.until, cooking.cooked) })
+      and every cooling in result.earlier {
+        is_all_at_least(readings, cooling.reheat, cooking.cooked)
+      }
+  }
+
   cooking = limits.cooking else return conclude(none, [], audit(readings, limits))
   curve = Curve(readings)
   cook = find_cook(curve, limits, cooking)
