@@ -56,9 +56,19 @@ pub fn between(readings: [Reading], since: Time, until: Time) -> List<Reading> {
   readings.filter(reading => since <= reading.time <= until)
 }
 
-pub fn Curve.first_time(self) -> Time { @points[0].time }
+pub fn Curve.first_time(self) -> Time {
+  claim every point in @points { result <= point.time }
+  claim any point in @points { result == point.time }
 
-pub fn Curve.last_time(self) -> Time { @points[@points.size - 1].time }
+  @points[0].time
+}
+
+pub fn Curve.last_time(self) -> Time {
+  claim every point in @points { result >= point.time }
+  claim any point in @points { result == point.time }
+
+  @points[@points.size - 1].time
+}
 
 pub fn Curve.new(readings: [Reading]) -> Curve {
   require readings.size > 0

@@ -44,6 +44,18 @@ pub fn follow(readings: [Reading], limits: Limits) -> History {
         or every other in readings { not is_hot_again(readings, limits, since, other.time) })
   }
 
+  // A wide gap anywhere comes first, then any time that's over, and any other failure is unproven.
+  claim (result.verdict is :too_slow) == (result.has_no_gap() and not result.is_in_time())
+  claim (result.verdict is :pass)
+    == (result.has_no_gap()
+      and result.is_in_time()
+      and result.last.verdict is :pass
+      and every cooling in result.earlier {
+        every stage in cooling.stages {
+          if stage is some(checked) { checked.timing.start is not :before_log }
+        }
+      })
+
   cooking = limits.cooking else return conclude(none, [], audit(readings, limits))
   curve = Curve(readings)
   cook = find_cook(readings, limits, cooking)

@@ -43,3 +43,18 @@ spec fn is_cooling_from(
     and is_all_at_least(own, Curve(own).last_time(), cooking.cooked)
     and cooling == audit_until_reheat(own, limits, cooking)
 }
+
+spec fn History.has_no_gap(self) -> Bool {
+  @last.gaps.is_empty() and every cooling in @earlier { cooling.gaps.is_empty() }
+}
+
+spec fn History.is_in_time(self) -> Bool {
+  (if @cook is some(cook) { cook.until - cook.since <= cook.allowed })
+    and (every checked in @last.stages { checked.timing.elapsed <= checked.stage.allowed })
+    and every cooling in @earlier {
+      (if cooling.heating is some(heating) { heating.until - heating.since <= heating.allowed })
+        and every stage in cooling.stages {
+          if stage is some(checked) { checked.timing.elapsed <= checked.stage.allowed }
+        }
+    }
+}
