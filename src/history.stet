@@ -1,11 +1,11 @@
 // Follows a batch through its cook and its reheats, and gives one verdict for all of it.
 part history_guarantees
 
-import ./audit { Audit, Limits, Verdict, audit }
+import ./audit { Audit, Limits, Stage, Verdict, audit }
 import ./crossing { Time }
-import ./curve { Curve, Reading, between, is_all_at_least }
+import ./curve { Curve, Reading, between, is_all_at_least, is_all_at_most }
 import ./heating { Cooking, Heating }
-import ./reheat { EarlierCooling, audit_until_reheat }
+import ./reheat { EarlierCooling, audit_until_reheat, finishes_in_time, stage_is_caught_in_time }
 
 pub data History { verdict: Verdict, cook: Heating?, earlier: List<EarlierCooling>, last: Audit }
 

@@ -58,3 +58,146 @@ spec fn History.is_in_time(self) -> Bool {
         }
     }
 }
+
+// The food is hot after `early`, and within `allowed` of `since`.
+spec fn is_hot_by(
+  readings: [Reading],
+  cooking: Cooking,
+  early: Reading,
+  since: Moment,
+  allowed: Duration,
+) -> Bool {
+  any hot in readings {
+    hot.time > early.time
+      and hot.time - since <= allowed
+      and is_all_at_least(readings, hot.time, cooking.cooked)
+  }
+}
+
+// The stage finished before `early`, which is on the way from there to a hot reading that's in
+// time.
+spec fn is_being_reheated(
+  readings: [Reading],
+  cooking: Cooking,
+  stage: Stage,
+  early: Reading,
+) -> Bool {
+  any cold in readings {
+    cold.time < early.time
+      and is_all_at_most(readings, cold.time, stage.target)
+      and is_hot_by(readings, cooking, early, cold.time, cooking.max_heating)
+      and every other in readings {
+        if cold.time < other.time < early.time {
+          not is_all_at_least(readings, other.time, cooking.cooked)
+        }
+      }
+  }
+}
+
+// A reheat never saves food that had run out of time. This doesn't say how the log is divided into
+// coolings, so a slip in that can't change it too.
+pub proof fn reheat_saves_no_late_food(
+  readings: [Reading],
+  limits: Limits,
+  cooking: Cooking,
+  index: Int,
+  early: Reading,
+) {
+  require readings.size > 0, limits.cooking == cooking, 0 <= index < limits.stages.size
+  require readings.has(early), early.temperature <= limits.stages[index].start
+  require follow(readings, limits).verdict is :pass
+
+  spec stage = limits.stages[index]
+  claim (follow(readings, limits).cook is some(cook) and early.time < cook.until)
+    or is_hot_by(readings, cooking, early, early.time, stage.allowed)
+    or finishes_in_time(readings, stage, early)
+    or is_being_reheated(readings, cooking, stage, early)
+
+  history = follow(readings, limits)
+  if history.cook is some(cook) and early.time < cook.until { return }
+  count =
+    history.earlier.find_where(cooling => cooling.reheat >= early.time) else history.earlier.size
+  since = began(readings, history.cook, history.earlier, count)
+  prove since <= early.time
+  if count < history.earlier.size {
+    prove is_cooling_from(readings, limits, since, history.earlier[count])
+    prove not history.earlier[count].is_too_slow()
+    earlier_cooling_is_in_time(
+      readings,
+      limits,
+      cooking,
+      index,
+      early,
+      since,
+      history.earlier[count],
+    )
+  } else {
+    last_cooling_is_in_time(readings, limits, index, early, since)
+  }
+}
+
+proof fn earlier_cooling_is_in_time(
+  readings: [Reading],
+  limits: Limits,
+  cooking: Cooking,
+  index: Int,
+  early: Reading,
+  since: Time,
+  cooling: EarlierCooling,
+) {
+  require limits.cooking == cooking, 0 <= index < limits.stages.size
+  require readings.has(early), early.temperature <= limits.stages[index].start
+  require is_cooling_from(readings, limits, since, cooling), since <= early.time <= cooling.reheat
+  require not cooling.is_too_slow()
+
+  spec stage = limits.stages[index]
+  claim is_hot_by(readings, cooking, early, early.time, stage.allowed)
+    or finishes_in_time(readings, stage, early)
+    or is_being_reheated(readings, cooking, stage, early)
+
+  own = between(readings, since, cooling.reheat)
+  prove is_next_reheat(readings, limits, since, cooling.reheat)
+  prove own.has(early) and early.time < cooling.reheat
+  prove cooling == audit_until_reheat(own, limits, cooking)
+  stage_is_caught_in_time(own, limits, cooking, index, early)
+  prove every cold in own {
+    if is_all_at_most(own, cold.time, stage.target) {
+      is_all_at_most(readings, cold.time, stage.target)
+    }
+  }
+
+  prove if finishes_in_time(own, stage, early) { finishes_in_time(readings, stage, early) }
+  prove every cold in own {
+    if cold.time < early.time
+        and is_all_at_most(own, cold.time, stage.target)
+        and cooling.reheat - cold.time <= cooking.max_heating {
+      is_being_reheated(readings, cooking, stage, early)
+    }
+  }
+}
+
+proof fn last_cooling_is_in_time(
+  readings: [Reading],
+  limits: Limits,
+  index: Int,
+  early: Reading,
+  since: Time,
+) {
+  require readings.has(early), since <= early.time, 0 <= index < limits.stages.size
+  require early.temperature <= limits.stages[index].start
+  require between(readings, since, Curve(readings).last_time()).size > 0
+  require audit(between(readings, since, Curve(readings).last_time()), limits).verdict is :pass
+  claim finishes_in_time(readings, limits.stages[index], early)
+
+  curve = Curve(readings)
+  own = between(readings, since, curve.last_time())
+  cold = Reading {
+    time: curve.last_time(),
+    temperature: curve.points[curve.points.size - 1].warmest,
+  }
+
+  prove readings.has(cold) and own.has(cold) and own.has(early)
+  prove every reading in readings { reading.time <= cold.time }
+  prove cold.temperature <= limits.stages[index].target
+  prove is_all_at_most(readings, cold.time, limits.stages[index].target)
+}
