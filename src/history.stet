@@ -127,7 +127,6 @@ fn next_cooling(
   // A reheat's readings end one cooling and begin the next, so they're in both.
   until = try next_reheat(readings, since, limits, cooking)
   own = between(readings, since, until)
-  prove own.size > 0
   prove Curve(own).last_time() == until
   audit_until_reheat(own, limits, cooking)
 }

@@ -118,10 +118,10 @@ pub proof fn reheat_saves_no_late_food(
   count =
     history.earlier.find_where(cooling => cooling.reheat >= early.time) else history.earlier.size
   since = began(readings, history.cook, history.earlier, count)
+
+  // `early` is in the first cooling that hadn't ended before it.
   prove since <= early.time
   if count < history.earlier.size {
-    prove is_cooling_from(readings, limits, since, history.earlier[count])
-    prove not history.earlier[count].is_too_slow()
     earlier_cooling_is_in_time(
       readings,
       limits,
@@ -157,8 +157,6 @@ proof fn earlier_cooling_is_in_time(
 
   own = between(readings, since, cooling.reheat)
   prove is_next_reheat(readings, limits, since, cooling.reheat)
-  prove own.has(early) and early.time < cooling.reheat
-  prove cooling == audit_until_reheat(own, limits, cooking)
   stage_is_caught_in_time(own, limits, cooking, index, early)
   prove every cold in own {
     if is_all_at_most(own, cold.time, stage.target) {
@@ -197,7 +195,5 @@ proof fn last_cooling_is_in_time(
   }
 
   prove readings.has(cold) and own.has(cold) and own.has(early)
-  prove every reading in readings { reading.time <= cold.time }
-  prove cold.temperature <= limits.stages[index].target
   prove is_all_at_most(readings, cold.time, limits.stages[index].target)
 }

@@ -113,8 +113,6 @@ fn heating_start(readings: [Reading], stages: [Stage]) -> Point? {
 
   prove every stage in stages {
     (last_down_to(Curve(readings), stage.target) is not none) == reaches(readings, stage.target)
-  } by {
-    finds_last_down_to(readings, stage.target)
   }
 
   curve = Curve(readings)
@@ -191,7 +189,6 @@ pub proof fn stage_is_caught_in_time(
 
   cooling = audit_until_reheat(readings, limits, cooking)
   part = judged_part(readings, stage.target)
-  prove cooling.stages[index] is some(checked) and not checked.is_too_slow()
   prove measure(Curve(part), stage.start, stage.target).elapsed <= stage.allowed
   prove every late in part {
     if part.has(early) and late.temperature > stage.target {
