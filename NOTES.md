@@ -9,6 +9,10 @@
 - **Which reading says that a batch "begins below the highest start"?** Here it's the warmest, so
   130 and 140 at the first time begin no cook, and the batch can't pass. Going by the coldest would
   let a disagreement turn slow cooling into cooking.
+- **Should readings that disagree about a target start the heating's clock?** The warmest decides,
+  so 69 and 72 at one time haven't reached 70, and that stage is timed until the reheat. With a
+  short `--max-heating`, that can pass where the 69 alone is too slow. It's taken as one of the
+  exceptions to rule 6.
 
 ## Rules that must always hold
 Rules 1 to 7 hold for each cooling, apart from the exceptions under "Cooks and reheats".
