@@ -1,18 +1,10 @@
 # Notes
 
 ## Open questions about the spec
-- **Does a gap count if it's in a stage that food re-entered after it had fully cooled?** Take 135,
-  40, a wide gap, 80, 60 and a reheat. Stage 1 is judged as if the log ended at the 60, which takes
-  in the gap, but gaps stop counting at the 40. Here that gap fails nothing and marks no stage, as
-  it would without the 60. Stage 1 and the heating both still have to be in time. The alternative
-  is to fail the batch as unproven.
-- **Which reading says that a batch "begins below the highest start"?** Here it's the warmest, so
-  130 and 140 at the first time begin no cook, and the batch can't pass. Going by the coldest would
-  let a disagreement turn slow cooling into cooking.
-- **Should readings that disagree about a target start the heating's clock?** The warmest decides,
-  so 69 and 72 at one time haven't reached 70, and that stage is timed until the reheat. With a
-  short `--max-heating`, that can pass where the 69 alone is too slow. It's taken as one of the
-  exceptions to rule 6.
+- **Which way does `--brief` round Took?** The ticket says "to a whole minute", and its examples fit
+  rounding up as well as rounding to the nearest. Here it's always up, so `2h 10s` reads `2h 1m`,
+  since the spec says that any rounding must lengthen the time. To the nearest, a stage that's too
+  slow for its 2h would go on the sign-off sheet as `2h`.
 
 ## Rules that must always hold
 Rules 1 to 7 hold for each cooling, apart from the exceptions under "Cooks and reheats".
@@ -31,10 +23,18 @@ Rules 1 to 7 hold for each cooling, apart from the exceptions under "Cooks and r
     was finished, or the food was hot again, within its allowed time.
 12. Clocks restart only at a logged hot reading, never an estimate, and at most `--reheats` times.
 13. Without `--cooked`, a batch's whole log is one cooling, and the report has nothing on heating.
+14. `--brief` changes no verdict, Result or exit code, and leaves out no batch or row of a stage
+    table.
+15. Took never reads shorter than the time that was judged. `--brief` rounds it up to a whole minute
+    in every row, including a cook, a reheat and a time that's only "logged".
 
 ### Cooks and reheats
 - A reading at or above `--cooked` is hot. Of readings at one time, the coldest decides whether food
   is hot or a stage has started, and the warmest decides the rest.
+  - So 130 and 140 at a log's first time begin no cook, and the batch can't pass.
+  - And 69 and 72 at one time haven't reached 70, so they start no heating's clock, and that stage
+    is timed until the reheat. With a short `--max-heating`, that can pass where the 69 alone is too
+    slow, which is an exception to rule 6.
 - A batch that begins below the highest start and has a hot reading is cooking until the first one,
   where its first cooling begins. Gaps in a cook fail nothing.
 - Once a cooling has started a stage, the next hot reading is a reheat, which ends that cooling and
@@ -46,7 +46,8 @@ Rules 1 to 7 hold for each cooling, apart from the exceptions under "Cooks and r
   - If any target was reached, heating is timed from the last reading at or below the lowest one
     reached, to the reheat.
   - Gaps count until the reheat or, if the lowest target of all was reached, as if the log ended at
-    the last reading at or below it.
+    the last reading at or below it. So in 135, 40, a wide gap, 80, 60 and a reheat, the gap fails
+    nothing and marks no stage, though stage 1 runs on to the 60.
 - A cook or heating that's longer than `--max-heating` is too slow. One verdict covers the batch.
 
 ## Other rules that a user would notice
@@ -69,6 +70,8 @@ Rules 1 to 7 hold for each cooling, apart from the exceptions under "Cooks and r
 - Rounding adds under two seconds, and may fail a batch that was just in time, since rule 7 is
   judged on the rounded times. Readings exactly at both thresholds, at 14:00:00.5 and 16:00:00.5,
   are timed as 2h 1s.
+- Result goes by the time before `--brief` rounds it, so a Took of `1h 31m` can be in time for an
+  Allowed of `1h 30m 45s`.
 - A stage may take exactly the time allowed, and a gap may be exactly as wide as the limit.
 - Time spent exactly at a starting temperature counts. Food exactly at a target has reached it.
 - Each stage is timed by itself, so stages may overlap, and unused time doesn't carry over. A dip
