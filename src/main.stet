@@ -11,7 +11,7 @@ import ./crossing { Temperature }
 import ./heating { Cooking, Reheats }
 import ./history { History, follow }
 import ./log_file { Batch, has_distinct_names }
-import ./report
+import ./report { Form }
 import ./sheet { BadInput }
 import ./stages_file
 import ./wording { degrees }
@@ -34,6 +34,7 @@ data Options {
   cooked: Temperature?,  // the temperature at which food is hot, to follow it through its cook
   max_heating: TimeLimit?,  // the longest acceptable time to get food up to --cooked
   reheats: Reheats?,  // how many reheats may restart a batch's clocks, which is 0 if left out
+  brief: Bool,  // leave out the readings, and round each time taken up to a whole minute
 }
 
 Options is cli.Cli {
@@ -105,7 +106,7 @@ fn audit_batch(batch: Batch, limits: Limits) -> History {
   follow(batch.entries.map(entry => entry.reading), limits)
 }
 
-fn print_audits(batches: [Batch], limits: Limits) -> List<Verdict> {
+fn print_audits(batches: [Batch], limits: Limits, form: Form) -> List<Verdict> {
   claim if succeeds {
     result == batches.map(batch => audit_batch(batch, limits).verdict)
   }
@@ -114,31 +115,31 @@ fn print_audits(batches: [Batch], limits: Limits) -> List<Verdict> {
   claim if succeeds {
     io.printed()
       == report.heading(limits).bytes
-        + batches.flat_map(batch => report.section(batch, audit_batch(batch, limits)).bytes)
+        + batches.flat_map(batch => report.section(batch, audit_batch(batch, limits), form).bytes)
         + report.summary(result).bytes
   }
 
   io.with_stdout(print => print(report.heading(limits)))
-  verdicts = print_sections(batches, limits)
+  verdicts = print_sections(batches, limits, form)
   io.with_stdout(print => print(report.summary(verdicts)))
   verdicts
 }
 
-fn print_sections(batches: [Batch], limits: Limits) -> List<Verdict> {
+fn print_sections(batches: [Batch], limits: Limits, form: Form) -> List<Verdict> {
   claim if succeeds {
     result == batches.map(batch => audit_batch(batch, limits).verdict)
   }
 
   claim if succeeds {
     io.printed()
-      == batches.flat_map(batch => report.section(batch, audit_batch(batch, limits)).bytes)
+      == batches.flat_map(batch => report.section(batch, audit_batch(batch, limits), form).bytes)
   }
 
   var verdicts = List<Verdict>()
   io.with_stdout(print => {
     for batch in batches {
       checked = audit_batch(batch, limits)
-      print(report.section(batch, checked))
+      print(report.section(batch, checked, form))
       verdicts.push(checked.verdict)
     }
   })
@@ -149,12 +150,12 @@ fn print_sections(batches: [Batch], limits: Limits) -> List<Verdict> {
 fn main() -> u8 {
   // Given a good command line, all that was read is audited, unless the files can't be used.
   claim cli.read<Options> failed _ or load_inputs failed _ or print_audits called
-  claim before print_audits(batches, limits) {
+  claim before print_audits(batches, limits, _) {
     any load_inputs(_) returned inputs { inputs == (limits, batches) }
   }
 
   // No verdict rests on a reading that's colder than the user said to believe.
-  claim before print_audits(batches, _) {
+  claim before print_audits(batches, _, _) {
     any cli.read<Options> returned options {
       every batch in batches {
         every entry in batch.entries { entry.reading.temperature >= options.coldest }
@@ -163,12 +164,12 @@ fn main() -> u8 {
   }
 
   // No two batches in a report have names that differ only in case, spaces or an accent's encoding.
-  claim before print_audits(batches, _) { has_distinct_names(batches) }
+  claim before print_audits(batches, _, _) { has_distinct_names(batches) }
 
   // The exit codes are written out, since scripts rely on these numbers.
   claim if load_inputs failed _ { result == 2 and print_audits never called }
   claim if print_audits failed _ { result == 3 }
-  claim every print_audits(batches, limits) returned _ {
+  claim every print_audits(batches, limits, _) returned _ {
     result == if batches.all(batch => audit_batch(batch, limits).verdict is :pass) { 0 } else { 1 }
   }
 
@@ -180,7 +181,8 @@ fn main() -> u8 {
     return io.report(bad_input, "cooling-audit: {system.unquoted_line(e.message)}")
   }
 
-  verdicts = print_audits(batches, limits) catch e {
+  form: Form = if options.brief { :brief } else { :full }
+  verdicts = print_audits(batches, limits, form) catch e {
     return io.report(output_lost, "cooling-audit: the report is incomplete: {e}")
   }
 

@@ -6,7 +6,10 @@ import ./heating { Heating }
 import ./history { History }
 import ./log_file { Batch }
 import ./timeline
-import ./wording { degrees, length }
+import ./wording { degrees, length, whole_minutes }
+
+// A brief report has no readings, and gives Took in whole minutes.
+pub type Form = full | brief
 
 pub fn heading(limits: Limits) -> Text {
   var text = "Cooling audit, allowing up to {length(limits.max_gap)} between readings\n"
@@ -18,11 +21,14 @@ pub fn heading(limits: Limits) -> Text {
   text + "\n"
 }
 
-pub fn section(batch: Batch, checked: History) -> Text {
+pub fn section(batch: Batch, checked: History, form: Form) -> Text {
   name = printf.replace_control_chars(batch.name)
-  stages = indented(stage_table(checked))
-  readings = indented(timeline.table_of(batch.entries, checked))
-  "Batch {name}: {label(checked.verdict)}\n{stages}\n{readings}\n"
+  stages = indented(stage_table(checked, form))
+  top = "Batch {name}: {label(checked.verdict)}\n{stages}\n"
+  match form {
+    :full => "{top}{indented(timeline.table_of(batch.entries, checked))}\n"
+    :brief => top
+  }
 }
 
 pub fn summary(verdicts: [Verdict]) -> Text {
@@ -39,41 +45,41 @@ table label(verdict: Verdict) -> Str {
   :unproven => "FAIL (unproven)"
 }
 
-fn stage_table(history: History) -> Text {
+fn stage_table(history: History, form: Form) -> Text {
   var rows: List<List<Text>> = [["Stage", "Start", "Target", "Took", "Allowed", "Result"]]
-  if history.cook is some(cook) { rows.push(heating_row("cook", cook)) }
+  if history.cook is some(cook) { rows.push(heating_row("cook", cook, form)) }
   for cooling in history.earlier {
     for index, stage in cooling.stages {
       if stage is some(checked) {
-        rows.push(stage_row(index + 1, checked, ends_in_reheat: true))
+        rows.push(stage_row(index + 1, checked, form, ends_in_reheat: true))
       }
     }
 
-    if cooling.heating is some(heating) { rows.push(heating_row("reheat", heating)) }
+    if cooling.heating is some(heating) { rows.push(heating_row("reheat", heating, form)) }
   }
 
   for index, checked in history.last.stages {
-    rows.push(stage_row(index + 1, checked, ends_in_reheat: false))
+    rows.push(stage_row(index + 1, checked, form, ends_in_reheat: false))
   }
 
   unicode.format_table(rows, [:right, :right, :right])
 }
 
-fn heating_row(name: Str, heating: Heating) -> List<Text> {
+fn heating_row(name: Str, heating: Heating, form: Form) -> List<Text> {
   [
     name,
     degrees(heating.start),
     degrees(heating.target),
-    length(heating.elapsed()),
+    time_taken(heating.elapsed(), form),
     length(heating.allowed),
     if heating.is_too_slow() { "too slow" } else { "in time" },
   ]
 }
 
-fn stage_row(number: Int, checked: StageResult, ends_in_reheat: Bool) -> List<Text> {
+fn stage_row(number: Int, checked: StageResult, form: Form, ends_in_reheat: Bool) -> List<Text> {
   is_reheated = ends_in_reheat and checked.timing.finish is :after_log
   has_both_ends = checked.timing.is_complete() or (is_reheated and checked.timing.start is :at(_))
-  took = length(checked.timing.elapsed)
+  took = time_taken(checked.timing.elapsed, form)
   [
     "{number}",
     degrees(checked.stage.start),
@@ -82,6 +88,15 @@ fn stage_row(number: Int, checked: StageResult, ends_in_reheat: Bool) -> List<Te
     length(checked.stage.allowed),
     findings(checked, is_reheated),
   ]
+}
+
+fn time_taken(elapsed: Duration, form: Form) -> Text {
+  require elapsed >= 0s
+
+  match form {
+    :full => length(elapsed)
+    :brief => whole_minutes(elapsed)
+  }
 }
 
 // A stage that was timed until a reheat needn't finish.
