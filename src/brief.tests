@@ -232,3 +232,58 @@ test "bad input is refused as it is without --brief" with scenarios {
     expect result == run_command(usual)
   })
 }
+
+// To the nearest minute, each of these would read as if it were just in time.
+test "a time that's barely over its limit still reads as over it" with scenarios {
+  log = """
+    batch,time,temperature
+    stew,2027-01-05 10:00,40
+    stew,2027-01-05 12:00:00.000001,170
+    stew,2027-01-05 13:00,135
+    stew,2027-01-05 14:00,100
+    stew,2027-01-05 15:00,71
+    stew,2027-01-05 15:00:01,70
+    stew,2027-01-05 15:30,41
+    stew,2027-01-05 17:30:10,170
+    stew,2027-01-05 18:00,135
+    stew,2027-01-05 19:00,100
+    stew,2027-01-05 20:00,90
+    stew,2027-01-05 20:00:29,89
+
+    """
+  report = """
+    Cooling audit, allowing up to 1h between readings
+    Cooked at 165, allowing up to 2h of heating and 1 reheat
+
+    Batch stew: FAIL (too slow)
+       Stage  Start  Target  Took          Allowed  Result
+        cook     40     165  2h 1m         2h       too slow
+           1    135      70  2h 1m         2h       too slow
+           2     70      41  30m           4h       in time
+      reheat     41     165  2h 1m         2h       too slow
+           1    135      70  2h 1m logged  2h       too slow, log ends above 70
+           2     70      41  0m logged     4h       log never gets down to 70
+
+    1 batch: 0 passed, 1 failed as too slow, 0 failed as unproven
+
+    """
+  expect_report(log, "--brief --cooked 165 --max-heating 2h --reheats 1", 1, report)
+}
+
+test "the longest time that a log can cover is rounded" with scenarios {
+  log = "batch,time,temperature\nsoup,0000-01-01 00:00,135\nsoup,9999-12-31 23:59:59.999999,71\n"
+  with_log(log, () => {
+    result = run_command("{usual} --brief")
+    expect result.exit_code == 1 and result.stdout.contains("  87658200h logged  ")
+  })
+}
+
+test "--brief takes no value, and may come first or twice" with scenarios {
+  with_log("batch,time,temperature\nsoup,2027-01-05 14:00,135\nsoup,2027-01-05 15:00,41\n", () => {
+    expect run_command("--brief {usual}") == run_command("{usual} --brief")
+    expect run_command("{usual} --brief --brief") == run_command("{usual} --brief")
+
+    result = run_command("{usual} {each("--brief yes", "--brief=yes")}")
+    expect result.exit_code == 2 and result.stdout == ""
+  })
+}

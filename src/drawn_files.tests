@@ -28,7 +28,7 @@ fn chicago_offset(moment: Moment) -> Duration {
   if moment < midnight() + 8h { -6h } else { -5h }
 }
 
-pub fn draw_case(edit rng: Rng, is_cooked: Bool = false) -> Case {
+pub fn draw_case(edit rng: Rng, is_cooked: Bool = false, is_brief: Bool = false) -> Case {
   limits = if is_cooked { draw_cooking_limits(edit rng) } else { draw_limits(edit rng) }
   origin = midnight() + 8h - 10s
   var rows = List<Row>()
@@ -48,7 +48,7 @@ pub fn draw_case(edit rng: Rng, is_cooked: Bool = false) -> Case {
     "{number(stage.start.units)},{number(stage.target.units)},{seconds(stage.allowed)}\n"
   })
 
-  (report, exit_code) = expected_report(rows, limits)
+  (report, exit_code) = expected_report(rows, limits, is_brief)
   max_gap = seconds(limits.max_gap)
   var arguments = "log.csv --stages stages.csv --max-gap {max_gap} --zone America/Chicago"
   if limits.cooking is some(cooking) {
@@ -57,6 +57,8 @@ pub fn draw_case(edit rng: Rng, is_cooked: Bool = false) -> Case {
     )
     if cooking.reheats > 0 or rng.chance(0.5) { arguments.add(" --reheats {cooking.reheats}") }
   }
+
+  if is_brief { arguments.add(" --brief") }
 
   Case {
     arguments,
@@ -101,7 +103,7 @@ fn write_log(edit rng: Rng, edit rows: List<Row>) -> Text {
 
 fn pick(edit rng: Rng, choices: [Str]) -> Text { choices[rng.below(choices.size)] }
 
-fn expected_report(rows: [Row], limits: Limits) -> (Text, Int) {
+fn expected_report(rows: [Row], limits: Limits, is_brief: Bool) -> (Text, Int) {
   var names = List<Text>(), verdicts = List<Verdict>()
   for row in rows { names.push_unique(row.batch) }
 
@@ -127,17 +129,20 @@ fn expected_report(rows: [Row], limits: Limits) -> (Text, Int) {
     }
 
     text.add("Batch {name}: {label}\nStage Start Target Took Allowed Result\n")
-    text.add(rise_line("cook", story.cook, limits.cooking))
+    text.add(rise_line("cook", story.cook, limits.cooking, is_brief))
     for cooling in story.coolings {
       for i, stage in limits.stages {
         outcome = cooling.stages[i] else continue
-        text.add("{i + 1} {stage_line(stage, outcome, cooling.reheat is not none)}\n")
+        text.add("{i + 1} {stage_line(stage, outcome, cooling.reheat is not none, is_brief)}\n")
       }
 
-      text.add(rise_line("reheat", cooling.rise, limits.cooking))
+      text.add(rise_line("reheat", cooling.rise, limits.cooking, is_brief))
     }
 
-    text.add("\nLine Time Temperature Note\n{timeline(own, limits.stages, story)}\n")
+    text.add("\n")
+    if not is_brief {
+      text.add("Line Time Temperature Note\n{timeline(own, limits.stages, story)}\n")
+    }
   }
 
   passed = verdicts.count(verdict => verdict is :pass)
@@ -147,14 +152,14 @@ fn expected_report(rows: [Row], limits: Limits) -> (Text, Int) {
   (text, if passed == names.size { 0 } else { 1 })
 }
 
-fn rise_line(name: Str, rise: Rise?, cooking: Cooking?) -> Text {
+fn rise_line(name: Str, rise: Rise?, cooking: Cooking?, is_brief: Bool) -> Text {
   (some(timed), some(rules)) = (rise, cooking) else return ""
   taken = timed.until - timed.since
-  "{name} {number(timed.start.units)} {number(rules.cooked.units)} {seconds(taken)} "
+  "{name} {number(timed.start.units)} {number(rules.cooked.units)} {took(taken, is_brief)} "
     + "{seconds(rules.max_heating)} {if taken > rules.max_heating { "too slow" } else { "in time" }}\n"
 }
 
-fn stage_line(stage: Stage, outcome: StageOutcome, is_earlier: Bool) -> Text {
+fn stage_line(stage: Stage, outcome: StageOutcome, is_earlier: Bool, is_brief: Bool) -> Text {
   start = number(stage.start.units)
   target = number(stage.target.units)
   var findings = List<Text>()
@@ -173,7 +178,16 @@ fn stage_line(stage: Stage, outcome: StageOutcome, is_earlier: Bool) -> Text {
   }
 
   logged = if outcome.start is :at(_) and (is_finished or is_earlier) { "" } else { " logged" }
-  "{start} {target} {seconds(outcome.taken)}{logged} {seconds(stage.allowed)} {findings.join(", ")}"
+  "{start} {target} {took(outcome.taken, is_brief)}{logged} {seconds(stage.allowed)} "
+    + findings.join(", ")
+}
+
+// Counts minutes until they cover the time.
+fn took(taken: Duration, is_brief: Bool) -> Text {
+  if not is_brief { return seconds(taken) }
+  var minutes = 0
+  while minutes * 1m < taken { minutes += 1 }
+  "{minutes}m"
 }
 
 // Goes through the moments at which anything happens. A crossing is shown in the offset of the

@@ -50,9 +50,9 @@ test "a log in which every batch passes exits with 0" with scenarios {
 }
 
 // Runs the command on drawn files, and compares all that it prints, apart from the padding.
-fn compare_drawn_files(seed: u64, is_cooked: Bool = false) -> Int {
+fn compare_drawn_files(seed: u64, is_cooked: Bool = false, is_brief: Bool = false) -> Int {
   var rng = random.new(seed)
-  drawn = draw_case(edit rng, is_cooked)
+  drawn = draw_case(edit rng, is_cooked, is_brief)
   write_file("stages.csv", drawn.stages_csv)
   write_file("log.csv", drawn.log_csv)
   result = run_command(drawn.arguments)
@@ -69,6 +69,13 @@ test "any drawn files get the model's report and exit code" (seed: u64) with sce
 
 test "any drawn pots get the model's report and exit code" (seed: u64) with scenarios {
   with_tool(() => { _ = compare_drawn_files(seed, is_cooked: true) })
+}
+
+test "any drawn files or pots get the model's brief report and exit code" (
+  seed: u64,
+  is_cooked: Bool,
+) with scenarios {
+  with_tool(() => { _ = compare_drawn_files(seed, is_cooked, is_brief: true) })
 }
 
 test "some drawn files pass as a whole, and some fail" with scenarios {

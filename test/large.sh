@@ -41,14 +41,23 @@ write_pots() {
   }' > log.csv
 }
 
+audit_pots() {
+  "$PROGRAM" log.csv --stages stages.csv --max-gap 1s --zone Europe/London \
+    --cooked 165 --max-heating 20h --reheats 9 "$@"
+}
+
 expect_nine_reheats() {
   write_pots "$1" "$2"
-  "$PROGRAM" log.csv --stages stages.csv --max-gap 1s --zone Europe/London \
-    --cooked 165 --max-heating 20h --reheats 9 > report.txt
+  audit_pots > report.txt
   tail -n 1 report.txt | grep -q ": $1 passed, 0 failed as too slow, 0 failed as unproven"
   [ "$(grep -c '^ *[0-9][0-9]*  2027-' report.txt)" = 1000000 ]
   [ "$(grep -c '  cooked$' report.txt)" = "$1" ]
   [ "$(grep -c '  reheated$' report.txt)" = $(($1 * 9)) ]
+
+  # A pot has its Batch line, the headings, a cook, 20 stages, 9 reheats and an empty line.
+  audit_pots --brief > brief.txt
+  [ "$(wc -l < brief.txt)" -eq $((3 + $1 * 33 + 1)) ]
+  [ "$(tail -n 1 brief.txt)" = "$(tail -n 1 report.txt)" ]
 }
 
 expect_nine_reheats 1 1000000
