@@ -166,6 +166,11 @@ fn main() -> u8 {
   // No two batches in a report have names that differ only in case, spaces or an accent's encoding.
   claim before print_audits(batches, _, _) { has_distinct_names(batches) }
 
+  // The report is brief just when that was asked for.
+  claim before print_audits(_, _, form) {
+    any cli.read<Options> returned options { (form is :brief) == options.brief }
+  }
+
   // The exit codes are written out, since scripts rely on these numbers.
   claim if load_inputs failed _ { result == 2 and print_audits never called }
   claim if print_audits failed _ { result == 3 }

@@ -2,6 +2,7 @@
 import printf
 import unicode
 import ./audit { Limits, StageResult, Verdict }
+import ./crossing { Temperature }
 import ./heating { Heating }
 import ./history { History }
 import ./log_file { Batch }
@@ -45,58 +46,96 @@ table label(verdict: Verdict) -> Str {
   :unproven => "FAIL (unproven)"
 }
 
+// A row of a stage table, which is the same in either form until it's written.
+type Row {
+  name: Text,
+  start: Temperature,
+  target: Temperature,
+  elapsed: Duration,
+  has_both_ends: Bool,
+  allowed: Duration,
+  findings: Text,
+} where elapsed >= 0s, allowed >= 0s
+
 fn stage_table(history: History, form: Form) -> Text {
-  var rows: List<List<Text>> = [["Stage", "Start", "Target", "Took", "Allowed", "Result"]]
-  if history.cook is some(cook) { rows.push(heating_row("cook", cook, form)) }
+  unicode.format_table(stage_cells(history, form), [:right, :right, :right])
+}
+
+fn stage_cells(history: History, form: Form) -> List<List<Text>> {
+  headings: List<Text> = ["Stage", "Start", "Target", "Took", "Allowed", "Result"]
+  [headings] + stage_rows(history).map(row => row.cells(form))
+}
+
+// The two forms have the same rows, in the same order, and differ only under Took.
+pub proof fn brief_changes_only_took(history: History) {
+  spec full = stage_cells(history, :full)
+  spec brief = stage_cells(history, :brief)
+  claim brief.size == full.size
+  claim every i, row in full {
+    brief[i].size == row.size
+      and every column, cell in row { full[0][column] == "Took" or brief[i][column] == cell }
+  }
+}
+
+fn stage_rows(history: History) -> List<Row> {
+  var rows = List<Row>()
+  if history.cook is some(cook) { rows.push(heating_row("cook", cook)) }
   for cooling in history.earlier {
     for index, stage in cooling.stages {
       if stage is some(checked) {
-        rows.push(stage_row(index + 1, checked, form, ends_in_reheat: true))
+        rows.push(stage_row(index + 1, checked, ends_in_reheat: true))
       }
     }
 
-    if cooling.heating is some(heating) { rows.push(heating_row("reheat", heating, form)) }
+    if cooling.heating is some(heating) { rows.push(heating_row("reheat", heating)) }
   }
 
   for index, checked in history.last.stages {
-    rows.push(stage_row(index + 1, checked, form, ends_in_reheat: false))
+    rows.push(stage_row(index + 1, checked, ends_in_reheat: false))
   }
 
-  unicode.format_table(rows, [:right, :right, :right])
+  rows
 }
 
-fn heating_row(name: Str, heating: Heating, form: Form) -> List<Text> {
-  [
+fn heating_row(name: Str, heating: Heating) -> Row {
+  Row {
     name,
-    degrees(heating.start),
-    degrees(heating.target),
-    time_taken(heating.elapsed(), form),
-    length(heating.allowed),
-    if heating.is_too_slow() { "too slow" } else { "in time" },
-  ]
-}
-
-fn stage_row(number: Int, checked: StageResult, form: Form, ends_in_reheat: Bool) -> List<Text> {
-  is_reheated = ends_in_reheat and checked.timing.finish is :after_log
-  has_both_ends = checked.timing.is_complete() or (is_reheated and checked.timing.start is :at(_))
-  took = time_taken(checked.timing.elapsed, form)
-  [
-    "{number}",
-    degrees(checked.stage.start),
-    degrees(checked.stage.target),
-    if has_both_ends { took } else { "{took} logged" },
-    length(checked.stage.allowed),
-    findings(checked, is_reheated),
-  ]
-}
-
-fn time_taken(elapsed: Duration, form: Form) -> Text {
-  require elapsed >= 0s
-
-  match form {
-    :full => length(elapsed)
-    :brief => whole_minutes(elapsed)
+    start: heating.start,
+    target: heating.target,
+    elapsed: heating.elapsed(),
+    has_both_ends: true,
+    allowed: heating.allowed,
+    findings: if heating.is_too_slow() { "too slow" } else { "in time" },
   }
+}
+
+fn stage_row(number: Int, checked: StageResult, ends_in_reheat: Bool) -> Row {
+  is_reheated = ends_in_reheat and checked.timing.finish is :after_log
+  Row {
+    name: "{number}",
+    start: checked.stage.start,
+    target: checked.stage.target,
+    elapsed: checked.timing.elapsed,
+    has_both_ends: checked.timing.is_complete() or (is_reheated and checked.timing.start is :at(_)),
+    allowed: checked.stage.allowed,
+    findings: findings(checked, is_reheated),
+  }
+}
+
+fn Row.cells(self, form: Form) -> List<Text> {
+  took = match form {
+    :full => length(@elapsed)
+    :brief => whole_minutes(@elapsed)
+  }
+
+  [
+    @name,
+    degrees(@start),
+    degrees(@target),
+    if @has_both_ends { took } else { "{took} logged" },
+    length(@allowed),
+    @findings,
+  ]
 }
 
 // A stage that was timed until a reheat needn't finish.

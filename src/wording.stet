@@ -22,6 +22,12 @@ pub fn length(duration: Duration) -> Text {
 // Any rounding has to lengthen a time, so part of a minute counts as a whole one.
 pub fn whole_minutes(duration: Duration) -> Text {
   require duration >= 0s
+  claim if duration == 0s { result == "0m" }
+  claim every shown: Duration {
+    if shown > 0s and shown % 1m == 0s and shown - 1m < duration <= shown {
+      result == length(shown)
+    }
+  }
 
   if duration == 0s { "0m" } else { length(duration.round_up(1m)) }
 }
