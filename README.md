@@ -111,6 +111,24 @@ There are two limits to what this can show:
 
 [NOTES.md](NOTES.md) has the finer points.
 
+## A short report
+For a sign-off sheet, add `--brief`, which works with every other option. It leaves out the tables of
+readings, and rounds Took **up** to a whole minute.
+
+    tmp/cooling-audit examples/log.csv --stages examples/stages.csv --max-gap 1h \
+      --zone America/Chicago --brief
+
+That prints [examples/brief_report.txt](examples/brief_report.txt), in which the rice's 2h 7m 42s
+reads:
+
+    Batch rice: FAIL (too slow)
+      Stage  Start  Target  Took    Allowed  Result
+          1    135      70  2h 8m   2h       too slow
+          2     70      41  2h 58m  4h       in time
+
+Even `2h 1s` reads `2h 1m`, so a time that's over its limit never looks within it. Allowed keeps its
+seconds, and every verdict, Result and exit code is that of the full report.
+
 ## What's proved, and what's tested
 **Proved,** for any readings and limits, once they've been read. "The line" is the straight line from
 one reading to the next, through any choice of readings that share a time.
@@ -147,6 +165,13 @@ Of cooks and reheats:
   or a stage is over its limit. It passes if none is, its last cooling passes and no earlier one
   misses a start, and is otherwise unproven.
 
+Of `--brief`:
+- The report's form is brief just when that's asked for, and the verdicts and the exit code don't
+  depend on it.
+- A stage table has the same rows in either form, and only the cells under Took differ.
+- The rounding gives the first whole minute that's no shorter than the time. That each row's Took
+  goes through it, and how a batch's lines are laid out, are only tested.
+
 Of the whole command:
 - No verdict rests on a reading below `--coldest`. That such a log is refused, and that no other is
   refused for being too cold, is only tested.
@@ -165,11 +190,11 @@ Of the whole command:
 - That a wrong command line exits with 2, and a closed pipe with 141.
 
 For the first two, the command is run on drawn files, and all that it prints, apart from padding, is
-compared with a second-by-second model, as is its exit code. The drawn logs have fractions of
-seconds and of degrees, duplicates, rewarming, cooks, reheats, mixed batches and a change of the
-clocks, but last only a minute or so. Longer ones are tried by examples, and the built program is
-run on a million readings. Drawn sheets with stray quotes and short rows have to be read in full or
-refused, and those with a line break in a cell have to be refused at that row. Drawn names are typed
-in many ways, and a log has to be refused just when two of them clash.
+compared with a second-by-second model, as is its exit code, with and without `--brief`. The drawn
+logs have fractions of seconds and of degrees, duplicates, rewarming, cooks, reheats, mixed batches
+and a change of the clocks, but last only a minute or so. Longer ones are tried by examples, and the
+built program is run on a million readings. Drawn sheets with stray quotes and short rows have to be
+read in full or refused, and those with a line break in a cell have to be refused at that row. Drawn
+names are typed in many ways, and a log has to be refused just when two of them clash.
 
 **Checked at run time,** by stopping the program: that a row has the three cells that were asked for.
