@@ -130,71 +130,80 @@ Even `2h 1s` reads `2h 1m`, so a time that's over its limit never looks within i
 seconds, and every verdict, Result and exit code is that of the full report.
 
 ## What's proved, and what's tested
-**Proved,** for any readings and limits, once they've been read. "The line" is the straight line from
-one reading to the next, through any choice of readings that share a time.
+The judging is proved, for any readings and limits. Reading the files and writing the report's text
+are only tested, so "passes" below means the verdict that's worked out, and not the printed word.
+
+### Proved
+"The line" is the straight line from one reading to the next. Where readings share a time, the rules
+hold for a line through any of them.
 
 Of a batch's last cooling, which without `--cooked` is its whole log:
-- In a cooling that passes, neither a reading nor the line is above a stage's target more than the
-  allowed time after one was at or below its starting temperature.
+- Food that took too long never passes. Once a reading or the line is down to a stage's start,
+  neither may be above the target after the allowed time is up.
 - A cooling that passes begins at or above every start, and ends at or below every target.
-- Each start and finish is the line's crossing, rounded outward to a whole second. A start is never
-  after the line is down to its temperature, and a finish is after every moment above its target.
+- Each start and finish is where the line crosses, rounded to a whole second. Neither that rounding
+  nor readings that disagree can make a stage look quicker than the line does.
 - A stage's time is never negative. If the log misses an end, it's just the part that the log covers.
 - Sorting the readings and merging duplicates keeps the coldest and the warmest at each moment.
-- The gaps that are found are exactly those that are too wide during cooling, each once and in order.
-  A stage is marked with a gap exactly when one falls in that stage.
-- A cooling with such a gap is unproven. Without one, it's too slow if a stage's time is over its
-  limit, passes if every stage starts and finishes within the log and in time, and is otherwise
-  unproven.
-- A cooling does pass if it has no such gap, its log shows both ends of every stage, and the line
-  finishes each with two seconds to spare. Any closer than that, rounding may fail it.
+- Every gap that's too wide during cooling is found, once and in order, and no other is. A stage is
+  marked with a gap exactly when one falls in that stage.
+- A cooling with such a gap is unproven. Otherwise it's too slow if a stage's time is over its limit,
+  unproven if the log misses a stage's start or finish, and passes if neither is so.
+- A good cooling does pass: one with no such gap, whose log shows both ends of every stage, and whose
+  line finishes each with two seconds to spare. Any closer than that, rounding may fail it.
 
 Of cooks and reheats:
 - Without `--cooked`, the whole log is one cooling, and its verdict is the batch's.
-- A reheat never saves food that had run out of time. In a batch that passes, take any reading after
-  the cook that's at or below a stage's start. Either the food is hot within the stage's allowed
-  time, or it gets down to the target with no reading above that overdue, or it had already got
-  there and is hot within `--max-heating` of a reading there.
+- A reheat never saves food that had run out of time. In a batch that passes, one of these is true
+  of each reading, after any cook, that's at or below a stage's start:
+  - The food is hot again within the stage's allowed time.
+  - It goes on to reach the target, and until then no reading is above it after that time is up.
+  - It had already reached the target, and is hot within `--max-heating` of a reading there.
 - Clocks restart only where every reading at that time is hot, and for at most `--reheats` reheats.
-- The cook and the reheats are just those described above, and each cooling has all of its readings.
-- An earlier cooling leaves out just the stages that never started. A stage's time is that of a
-  whole log that ends at the last reading at or below its target, or else at the reheat. So are the
-  gaps, going by the lowest target. Heating is timed as described above. Which of these stages a gap
-  marks is only tested.
-- A batch with a wide gap in any cooling is unproven. Without one, it's too slow if a cook, a heating
-  or a stage is over its limit. It passes if none is, its last cooling passes and no earlier one
-  misses a start, and is otherwise unproven.
+- The cook and the reheats are found, and heating is timed, as "Cooks and reheats" describes. Each
+  cooling has all of its readings.
+- A cooling that ends in a reheat leaves out only the stages that never started. Each other stage is
+  timed as if the log ended at its last reading at or below the target, or at the reheat if there's
+  none. Gaps count up to the same point for the lowest target. Which of these stages a gap marks is
+  only tested.
+- A batch with a wide gap that counts in any cooling is unproven. Otherwise it's too slow if a cook,
+  a heating or a stage is over its limit. Failing that, it passes just when its last cooling passes
+  and no earlier one misses a start, and is unproven if not.
 
 Of `--brief`:
-- The report's form is brief just when that's asked for, and the verdicts and the exit code don't
-  depend on it.
-- A stage table has the same rows in either form, and only the cells under Took differ.
-- The rounding gives the first whole minute that's no shorter than the time. That each row's Took
-  goes through it, and how a batch's lines are laid out, are only tested.
+- It changes no verdict or exit code.
+- The stage table is built with the same rows, and only the cells under Took differ.
+- Its rounding gives the first whole minute that's no shorter than the time. That each Took is
+  rounded this way, and that the readings are left out, are only tested.
 
 Of the whole command:
 - No verdict rests on a reading below `--coldest`. That such a log is refused, and that no other is
   refused for being too cold, is only tested.
-- No two batches in a report have the same key, which is the name with its case, spaces and the
-  encoding of its accents set aside. Working out that key is only tested.
-- The report has one section for each batch, in order, made from the audit of all of its readings.
+- No two batches have the same name once case, spaces and the encoding of accents are set aside.
+  Setting those aside correctly is only tested.
+- Each batch is judged on all of the readings that were gathered for it, and is reported once and in
+  order.
 - Once the report is written, the exit code is 0 if every batch passed, and 1 if not. It's 2 if
   reading the files fails, and 3 if writing the report does, unless a closed pipe ends it first.
-- No index, sum or requirement in this program's own code can fail. That leaves out its libraries,
-  and running out of memory.
+- This program's own code can't crash on an overflow, a bad index or a broken requirement. That
+  leaves out its libraries, and running out of memory.
 
-**The proofs stop** at the text on either side. These are only tested:
-- Reading the command line, the files and their times, refusing bad input, gathering every row
-  into its batch, and handing the stages and the other limits on as they were given.
-- The words and numbers in the report: the printed verdicts, times, readings, gaps and final counts.
+### Only tested
+- **The input:** reading the command line, the files and their times, refusing bad input, gathering
+  every row into its batch, and handing on the stages and the other limits as they were given.
+- **All that the report says:** the printed verdicts, times, readings, gaps and final counts, and
+  that each stage, cook and reheat gets its row.
 - That a wrong command line exits with 2, and a closed pipe with 141.
 
-For the first two, the command is run on drawn files, and all that it prints, apart from padding, is
-compared with a second-by-second model, as is its exit code, with and without `--brief`. The drawn
-logs have fractions of seconds and of degrees, duplicates, rewarming, cooks, reheats, mixed batches
-and a change of the clocks, but last only a minute or so. Longer ones are tried by examples, and the
-built program is run on a million readings. Drawn sheets with stray quotes and short rows have to be
-read in full or refused, and those with a line break in a cell have to be refused at that row. Drawn
-names are typed in many ways, and a log has to be refused just when two of them clash.
+The tests run the command on random files, with and without `--brief`. They compare its exit code and
+all that it prints, apart from padding, with a model that works second by second. Those logs have
+fractions of seconds and of degrees, duplicates, rewarming, cooks, reheats, mixed batches and a change
+of the clocks, but last only a minute or so. Longer ones are tried by examples, and the built program
+is run on a million readings.
 
-**Checked at run time,** by stopping the program: that a row has the three cells that were asked for.
+Random files with stray quotes and short rows have to be read in full or refused, and one with a line
+break in a cell has to be refused at that row. Random names are typed in many ways, and a log has to
+be refused just when two of them clash.
+
+### Checked at run time
+The program stops if a row that it has read doesn't have the three cells that were asked for.
