@@ -68,3 +68,60 @@ Limits that README.md or NOTES.md already gives, each of which earned a PASS:
 9. **Once food is cold, a gap before a reheat fails nothing, even if the food is warm after it.** With
    3h for stage 1 and `--cooked 165 --max-heating 2h --reheats 1`, take 135 at 08:00, 40 at 08:30,
    80 at 10:00, 60 at 10:05, 170 at 10:20 and then a quick cooling. Only `--max-heating` limits it.
+
+## 2027-01-06, a second review, at c30fa6e
+No new bug was found. The code is as it was, so the bug above is still there. Cases use the same
+stages and gap as above, and their numbers carry on from that list.
+
+### What was tried
+- 85,000 local times in every zone, most of them around a change of the clocks from 2024 to 2100,
+  against Python's zoneinfo. All agreed, apart from 14 names in Canada, Cuba, Moldova, Morocco and
+  Western Sahara. Python's zone data (2025b) is older than the program's (2026f), which probably
+  explains those, but there was no newer copy to check them against.
+- 10,000 random pots under five sets of options, changing one thing at a time. No verdict changed
+  with another scale, a date in 1970, or stages that were reordered and repeated. More time for a
+  stage or for heating never failed a batch, but more `--reheats` did (case 11).
+- In those reports, each Took against the start and the finish that the table of readings shows, and
+  the order of its rows, its gaps and its "back above" notes.
+- A second reading at one time, on 90,000 pots. Without `--cooked` it never saved one. With it, see
+  case 12.
+- A log that was appended to, replaced or overwritten while it was read. Odd file names, and an
+  output pipe that was slow and non-blocking.
+- Text that resembles a time, a number or a length of time, spaces around quotes, names in other
+  scripts, cells of megabytes, and 20 million empty lines.
+
+### For the owner to decide
+These too follow the rules as they're written. Cases 10 to 15 each earned a PASS, with no warning.
+
+10. **A pot that was never logged cooling passes, if its name is used again.** "rice" reads 170 at
+    14:00 and 150 at 14:30, and then its logger stops. Alone, that's unproven. Add the next day's
+    "rice", with 170 at 14:00, 135 at 14:30, 68 at 15:30 and 40 at 16:30, and there's one batch, which
+    passes. The 23h 30m with no reading count as hot holding, where gaps fail nothing, and neither
+    report marks them. A later pot that's only logged once it's cold is hidden in the same way.
+11. **A reheat that isn't allowed is neither failed nor timed.** With `--cooked 165 --max-heating
+    30m`, take 140 at 12:00, 69 at 12:20, 170 at 13:20, 60 at 13:50 and 40 at 14:20. It passes under
+    the heading "allowing up to 30m of heating and 0 reheats", though it was reheated, and that took
+    1h. With `--reheats 1` it's too slow, so the stricter setting is the one that passes it.
+12. **Readings that disagree about being hot can count in a batch's favor.** NOTES.md names only a
+    disagreement about a target as an exception to rule 6. With `--cooked 165 --max-heating 30m
+    --reheats 1`:
+    - Case 11's pot passes once a 164 is added beside its 170.
+    - Take 135 at 12:00, 100 at 12:50, 170 at 13:20, 100 at 14:20, 69 at 15:00 and 40 at 16:00. It's
+      too slow with a 69 at 12:20, and too slow with a 170 there instead, but passes with both.
+13. **A range of times is read as a UTC offset.** With `--zone America/Chicago`, take 135 at
+    `2027-01-05 07:00-07:30`, 100 at 08:45, 70 at 09:45 and 40 at 10:45. The first is taken as 08:30
+    in Chicago, so stage 1 passes in 1h 15m. The batch fails from either 07:00 or 07:30. Offsets that
+    no place has, as in `14:00-15:00`, are accepted too.
+14. **A second probe's column is passed over.** Under `batch,time,temperature,temperature 2`, readings
+    of 140, 68 and 40, an hour apart, pass beside 150, 120 and 100. The same readings as rows of
+    their own would count.
+15. **A decimal comma can drop a reading's fraction.** Under `batch,time,temperature,note`, take 140
+    and 68, and then `a,2027-01-05 16:00Z,41,9`, typed without its empty note. That's read as 41 with
+    the note "9", and passes, where 41.9 fails.
+16. **A pot that's reheated and then served fails, with a puzzling reason.** With `--cooked 165
+    --max-heating 30m --reheats 1`, take 170 at 12:00, 68 at 13:00, 40 at 14:00 and 170 at 14:25.
+    Both stages and the reheat are in time. It's unproven, since the last cooling has to finish, and
+    the report says "log never gets down to 135" of a log that got down to 40.
+17. **A space beside a quoted cell gets the file refused.** `2027-01-05 14:00Z, "rice, brown", 140`
+    exits with 2, as "an unquoted cell contains a quote". That's strict CSV, but NOTES.md says that
+    spaces around a cell are dropped, and doesn't make this exception.
