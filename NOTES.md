@@ -1,10 +1,7 @@
 # Notes
 
 ## Open questions about the spec
-- **Which way does `--brief` round Took?** The ticket says "to a whole minute", and its examples fit
-  rounding up as well as rounding to the nearest. Here it's always up, so `2h 10s` reads `2h 1m`,
-  since the spec says that any rounding must lengthen the time. To the nearest, a stage that's too
-  slow for its 2h would go on the sign-off sheet as `2h`.
+None.
 
 ## Rules that must always hold
 Rules 1 to 7 hold for each cooling, apart from the exceptions under "Cooks and reheats".
