@@ -11,6 +11,7 @@ import ./model { StageOutcome }
 // In `report`, the words of a line have one space between them.
 pub data Case {
   arguments: Text,
+  limits: Limits,
   stages_csv: Text,
   log_csv: Text,
   rows: List<Row>,
@@ -62,6 +63,7 @@ pub fn draw_case(edit rng: Rng, is_cooked: Bool = false, is_brief: Bool = false)
 
   Case {
     arguments,
+    limits,
     stages_csv: "start,target,allowed\n{stage_lines.join("")}",
     log_csv,
     rows,
@@ -262,7 +264,7 @@ pub fn number(millionths: Int) -> Text {
 }
 
 // Nothing that's drawn lasts an hour.
-fn seconds(duration: Duration) -> Text {
+pub fn seconds(duration: Duration) -> Text {
   rest = "{number((duration % 1m).micros())}s"
   if duration < 1m { rest } else { "{duration / 1m}m {rest}".trim_suffix(" 0s") }
 }

@@ -1,5 +1,7 @@
 // Runs the real main on logs that have no reading for a while, above the highest start.
+import random
 import server/scenarios { CommandResult, run_command, write_file }
+import ./drawn_files { Row, draw_case, number, seconds }
 import ./main
 
 const stages: [u8] = embed "../examples/stages.csv"
@@ -34,5 +36,65 @@ fn refused(batch: Str, width: Str, start: Str, lines: (Int, Int), limit: Str) ->
 test "a pot that was never logged cooling doesn't pass when its name is reused" with scenarios {
   with_log(two_pots, () => {
     expect run_command(usual) == refused("rice", "23h 30m", "135", (3, 4), "4h")
+  })
+}
+
+// Each pair has the first rows at two neighboring times of a batch, where every reading is above
+// `start`. They're in the order of the batches, and then of time.
+fn hot_neighbors(rows: [Row], start: Int) -> List<(Row, Row)> {
+  var names = List<Text>(), pairs = List<(Row, Row)>()
+  for row in rows { names.push_unique(row.batch) }
+  for name in names {
+    own = rows.filter(row => row.batch == name)
+    times = Set.of(own.map(row => row.reading.time)).keys().sorted()
+    for at in 1..times.size {
+      before = own.filter(row => row.reading.time == times[at - 1])
+      after = own.filter(row => row.reading.time == times[at])
+      if (before + after).all(row => row.reading.temperature.units > start) {
+        pairs.push((before[0], after[0]))
+      }
+    }
+  }
+
+  pairs
+}
+
+// The limit is one of those gaps, often the widest, or the least step away. Returns whether the log
+// was refused.
+fn try_drawn_limit(seed: u64, is_cooked: Bool) -> Bool {
+  var rng = random.new(seed)
+  drawn = draw_case(edit rng, is_cooked)
+  start = drawn.limits.stages.map(stage => stage.start.units).max() else panic("there's a stage")
+  pairs = hot_neighbors(drawn.rows, start)
+  widths = pairs.map(pair => width(pair))
+  near = (if rng.chance(0.7) { widths.max() } else { rng.choice(widths) }) else 1us
+  limit = max(near + rng.between(-1, 1) * 1us, 1us)
+  too_wide = pairs.first_where(pair => width(pair) > limit)
+
+  write_file("stages.csv", drawn.stages_csv)
+  write_file("log.csv", drawn.log_csv)
+  expect run_command("{drawn.arguments} --max-hot-gap {seconds(limit)}")
+    == if too_wide is some(pair) {
+      lines = (pair.0.line, pair.1.line)
+      refused(pair.0.batch, seconds(width(pair)), number(start), lines, seconds(limit))
+    } else {
+      run_command(drawn.arguments)
+    }
+
+  too_wide is not none
+}
+
+fn width(pair: (Row, Row)) -> Duration { pair.1.reading.time - pair.0.reading.time }
+
+test "a log is refused just when a hot gap is too wide" (seed: u64, is_cooked: Bool)
+    with scenarios {
+  with_log("", () => { _ = try_drawn_limit(seed, is_cooked) })
+}
+
+test "some drawn logs are refused for a hot gap, and some aren't" with scenarios {
+  is_cooked = each(false, true)
+  with_log("", () => {
+    outcomes = List.filled_by(30, seed => try_drawn_limit(u64(seed), is_cooked))
+    expect outcomes.has(true) and outcomes.has(false)
   })
 }

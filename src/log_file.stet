@@ -1,6 +1,7 @@
 // Reads the temperature log, from a CSV file with the columns batch, time and temperature.
 import unicode
 import zone { OffsetSeconds, Zone }
+import ./audit { Stage }
 import ./crossing { Degrees, Temperature, Time }
 import ./curve { Reading }
 import ./sheet { BadInput, Row }
@@ -18,6 +19,22 @@ pub data Batch { name: Text, entries: List<Entry> } where entries.size > 0
 pub spec fn has_distinct_names(batches: [Batch]) -> Bool {
   every j in 0..batches.size {
     every i in 0..j { name_key(batches[i].name) != name_key(batches[j].name) }
+  }
+}
+
+// Where two times are more than `max_gap` apart, either something was logged between them, or a
+// reading at one of them is down to a stage's start.
+pub spec fn has_no_hot_gap(batch: Batch, stages: [Stage], max_gap: Duration) -> Bool {
+  every before in batch.entries {
+    every after in batch.entries {
+      since = before.reading.time
+      until = after.reading.time
+      until - since <= max_gap or any other in batch.entries {
+        since < other.reading.time < until
+          or ((other.reading.time == since or other.reading.time == until)
+            and any stage in stages { other.reading.temperature <= stage.start })
+      }
+    }
   }
 }
 

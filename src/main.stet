@@ -10,7 +10,7 @@ import ./audit { Limits, Verdict }
 import ./crossing { Temperature }
 import ./heating { Cooking, Reheats }
 import ./history { History, follow }
-import ./log_file { Batch, has_distinct_names }
+import ./log_file { Batch, has_distinct_names, has_no_hot_gap }
 import ./report { Form }
 import ./sheet { BadInput }
 import ./stages_file
@@ -29,6 +29,7 @@ data Options {
   log: cli.File,  // CSV with the columns batch, time and temperature
   stages: cli.File,  // CSV with the columns start, target and allowed
   max_gap: TimeLimit,  // the longest acceptable time between readings, such as 30m
+  max_hot_gap: TimeLimit = 4h,  // the longest time between readings above the highest start
   zone: Text?,  // the time zone of times with no UTC offset, such as America/Chicago
   coldest: Temperature = -100,  // the lowest reading to believe, in the log's own scale
   cooked: Temperature?,  // the temperature at which food is hot, to follow it through its cook
@@ -160,6 +161,13 @@ fn main() -> u8 {
       every batch in batches {
         every entry in batch.entries { entry.reading.temperature >= options.coldest }
       }
+    }
+  }
+
+  // No batch in a report goes unlogged for longer than the user allowed, above every stage's start.
+  claim before print_audits(batches, limits, _) {
+    any cli.read<Options> returned options {
+      every batch in batches { has_no_hot_gap(batch, limits.stages, options.max_hot_gap) }
     }
   }
 
