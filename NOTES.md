@@ -24,6 +24,8 @@ Rules 1 to 7 hold for each cooling, apart from the exceptions under "Cooks and r
     table.
 15. Took never reads shorter than the time that was judged. `--brief` rounds it up to a whole minute
     in every row, including a cook, a reheat and a time that's only "logged".
+16. No batch in a report has a gap longer than `--max-hot-gap` between two times whose readings are
+    all above the highest start.
 
 ### Cooks and reheats
 - A reading at or above `--cooked` is hot. Of readings at one time, the coldest decides whether food
@@ -33,7 +35,7 @@ Rules 1 to 7 hold for each cooling, apart from the exceptions under "Cooks and r
     is timed until the reheat. With a short `--max-heating`, that can pass where the 69 alone is too
     slow, which is an exception to rule 6.
 - A batch that begins below the highest start and has a hot reading is cooking until the first one,
-  where its first cooling begins. Gaps in a cook fail nothing.
+  where its first cooling begins. Gaps in a cook fail nothing, though rule 16 holds there too.
 - Once a cooling has started a stage, the next hot reading is a reheat, which ends that cooling and
   begins another. Only the first `--reheats` count. The last cooling has no exceptions.
 - In an earlier cooling:
@@ -62,6 +64,8 @@ Rules 1 to 7 hold for each cooling, apart from the exceptions under "Cooks and r
 - "During cooling" runs from the last reading before the food falls to the highest starting
   temperature, to the reading from which it stays at or below the lowest target. Gaps in hot holding
   before that, or in cold storage after it, fail nothing.
+- A log that's refused for `--max-hot-gap` is told of the earliest such gap in the first batch that
+  has one. Where several rows share a time, the message gives the first of them.
 - A reading's time and temperature are taken as written, so 14:05 is 14:05:00. A margin for the
   thermometer's error belongs in the limits.
 - Rounding adds under two seconds, and may fail a batch that was just in time, since rule 7 is

@@ -50,6 +50,12 @@ A log is refused if two names differ only in case, spaces or how an accent is en
 and "pot1" do. A name that's misspelled in any other way makes a second batch, and the first is
 judged without those readings. "puree" and "purée" are two batches.
 
+`--max-hot-gap` is the longest time that a batch may go between readings while it's above the highest
+start, and is 4h if left out. A log with a longer gap is refused, if every reading on both sides of it
+is above that start. This holds anywhere in a batch, whatever `--max-gap` is, and catches a pot whose
+logger stopped and whose name was used again the next day. **A reused name can still hide a pot,** if
+the next one comes sooner or is only logged once it's cold, so give each pot its own.
+
 In either file, a cell with a line break is refused, in any column or heading, since stray quotes
 such as ditto marks could otherwise join two rows. So a note has to fit on one line. A quoted cell
 may have commas and doubled quotes.
@@ -179,6 +185,8 @@ Of `--brief`:
 Of the whole command:
 - No verdict rests on a reading below `--coldest`. That such a log is refused, and that no other is
   refused for being too cold, is only tested.
+- No batch in a report has a gap longer than `--max-hot-gap` between two times whose readings are all
+  above the highest start. The check refuses no other batch. Its message is only tested.
 - No two batches have the same name once case, spaces and the encoding of accents are set aside.
   Setting those aside correctly is only tested.
 - Each batch is judged on all of the readings that were gathered for it, and is reported once and in

@@ -39,6 +39,89 @@ test "a pot that was never logged cooling doesn't pass when its name is reused" 
   })
 }
 
+test "a longer --max-hot-gap accepts the log, and isn't in the report" with scenarios {
+  report = """
+    Cooling audit, allowing up to 1h between readings
+
+    Batch rice: PASS
+      Stage  Start  Target  Took  Allowed  Result
+          1    135      70  1h    2h       in time
+          2     70      41  1h    4h       in time
+
+    1 batch: 1 passed, 0 failed as too slow, 0 failed as unproven
+
+    """
+  with_log(two_pots, () => {
+    expect run_command("{usual} --max-hot-gap 23h30m --brief")
+      == CommandResult { exit_code: 0, stdout: report }
+  })
+}
+
+test "a gap is accepted at exactly 4h, in cold storage, or beside a reading at the start"
+    with scenarios {
+  log = """
+    batch,time,temperature
+    soup,2027-01-05 10:00,170
+    soup,2027-01-05 14:00,150
+    soup,2027-01-05 14:30,135
+    soup,2027-01-05 15:30,70
+    soup,2027-01-05 16:30,41
+    soup,2027-01-06 16:30,38
+    beans,2027-01-05 09:00,170
+    beans,2027-01-05 09:00,135
+    beans,2027-01-05 14:00,150
+    beans,2027-01-05 14:30,135
+    beans,2027-01-05 15:30,70
+    beans,2027-01-05 16:30,41
+
+    """
+  report = """
+    Cooling audit, allowing up to 1h between readings
+
+    Batch soup: PASS
+      Stage  Start  Target  Took  Allowed  Result
+          1    135      70  1h    2h       in time
+          2     70      41  1h    4h       in time
+
+    Batch beans: FAIL (unproven)
+      Stage  Start  Target  Took    Allowed  Result
+          1    135      70  6h 30m  2h       gap too wide, too slow
+          2     70      41  1h      4h       in time
+
+    2 batches: 1 passed, 0 failed as too slow, 1 failed as unproven
+
+    """
+  with_log(log, () => {
+    expect run_command("{usual} --brief") == CommandResult { exit_code: 1, stdout: report }
+  })
+}
+
+// The gap is in a cook, or after the food has cooled, or after a reheat.
+test "a hot gap is refused anywhere in a batch, whatever the other limits are" with scenarios {
+  log = """
+    batch,time,temperature
+    stew,2027-01-05 08:00,{each(40, 170)}
+    stew,2027-01-05 09:00,40
+    stew,2027-01-05 10:00,{each("135.000001", "170")}
+    stew,2027-01-05 14:00:00.000001,170
+
+    """
+  options = each("", "--cooked 165 --max-heating 9h --reheats 1")
+  with_log(log, () => {
+    expect run_command("log.csv --stages stages.csv --max-gap 48h --zone UTC {options}")
+      == refused("stew", "4h 0.000001s", "135", (4, 5), "4h")
+  })
+}
+
+test "--max-hot-gap has to be one time above zero" with scenarios {
+  value = each("", "0s", "-1h", "24", "long", "24h --max-hot-gap 24h")
+  with_log(two_pots, () => {
+    result = run_command("{usual} --max-hot-gap {value}")
+    expect result.exit_code == 2 and result.stdout == ""
+    expect result.stderr.contains("--max-hot-gap") and not result.stderr.contains("log.csv")
+  })
+}
+
 // Each pair has the first rows at two neighboring times of a batch, where every reading is above
 // `start`. They're in the order of the batches, and then of time.
 fn hot_neighbors(rows: [Row], start: Int) -> List<(Row, Row)> {

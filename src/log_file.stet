@@ -1,11 +1,11 @@
 // Reads the temperature log, from a CSV file with the columns batch, time and temperature.
 import unicode
 import zone { OffsetSeconds, Zone }
-import ./audit { Stage }
+import ./audit { Limits, Stage }
 import ./crossing { Degrees, Temperature, Time }
-import ./curve { Reading }
+import ./curve { Curve, Reading }
 import ./sheet { BadInput, Row }
-import ./wording { degrees }
+import ./wording { degrees, length }
 
 // The report can't show a moment outside these.
 const year_0 = Moment.from_seconds(-62_167_219_200)
@@ -107,6 +107,36 @@ fn refuse_look_alikes(batches: [Batch]) {
 }
 
 fn first_use(batch: Batch) -> Text { "\"{batch.name}\" on line {batch.entries[0].line}" }
+
+// Gaps in hot holding fail nothing, so a pot whose logger stopped would pass on the readings of the
+// next pot with its name.
+pub fn refuse_hot_gap(batch: Batch, limits: Limits, max_hot_gap: Duration) {
+  require max_hot_gap > 0s
+  claim succeeds == has_no_hot_gap(batch, limits.stages, max_hot_gap)
+
+  start = limits.highest_start()
+  curve = Curve(batch.entries.map(entry => entry.reading))
+  for at in 1..curve.points.size {
+    before = curve.points[at - 1]
+    after = curve.points[at]
+    width = after.time - before.time
+    if width > max_hot_gap and before.coldest > start and after.coldest > start {
+      line = first_line_at(batch, after.time)
+      fail BadInput {
+        line,
+        message: "\"{batch.name}\" has no reading for {length(width)} while above {degrees(start)}, "
+          + "from line {first_line_at(batch, before.time)} to line {line}: "
+          + "that's longer than --max-hot-gap, which is {length(max_hot_gap)}",
+      }
+    }
+  }
+}
+
+fn first_line_at(batch: Batch, time: Time) -> Int {
+  require batch.entries.any(entry => entry.reading.time == time)
+
+  (batch.entries.first_where(entry => entry.reading.time == time) else never).line
+}
 
 // `coldest` is checked before a temperature's own range, so that -999 is told of --coldest too.
 fn parse_temperature(row: Row, cell: Str, coldest: Temperature) -> Temperature {

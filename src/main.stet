@@ -96,8 +96,14 @@ fn load_inputs(options: Options) -> (Limits, List<Batch>) {
     }
   }
 
-  batches = load(options.log, text => log_file.parse(text, kitchen, options.coldest))
-  (Limits { stages, max_gap: options.max_gap, cooking }, batches)
+  limits = Limits { stages, max_gap: options.max_gap, cooking }
+  batches = load(options.log, text => {
+    parsed = log_file.parse(text, kitchen, options.coldest)
+    for batch in parsed { log_file.refuse_hot_gap(batch, limits, options.max_hot_gap) }
+    parsed
+  })
+
+  (limits, batches)
 }
 
 fn audit_batch(batch: Batch, limits: Limits) -> History {
