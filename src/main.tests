@@ -32,6 +32,11 @@ fn look_alike(line: Int, name: Str, earlier_line: Int, earlier: Str) -> Text {
     + "differ only in case, spaces or how an accent is encoded"
 }
 
+fn second_probe(line: Int, heading: Str) -> Text {
+  "log.csv, line {line}: \"{heading}\" looks like a second column of temperatures, "
+    + "so give each reading its own row"
+}
+
 test "the example prints its report, and exits with 1 for its failures" with scenarios {
   with_tool(() => {
     expect run_command(usual) == CommandResult { exit_code: 1, stdout: example_report.utf8_lossy() }
@@ -239,6 +244,20 @@ test "a warm reading isn't lost under a look-alike name" with scenarios {
       "{other},2027-01-05 16:30,90",
       "{name},2027-01-05 17:00,40",
     ]) == refused(look_alike(5, other, 2, name))
+  })
+}
+
+test "a second probe's warm readings aren't passed over" with scenarios {
+  log = """
+    batch,time,temperature,Temperature 2
+    soup,2027-01-05 14:00,140,150
+    soup,2027-01-05 15:00,68,120
+    soup,2027-01-05 16:00,40,100
+
+    """
+  with_tool(() => {
+    write_file("log.csv", log)
+    expect run_command(usual) == refused(second_probe(1, "Temperature 2"))
   })
 }
 
