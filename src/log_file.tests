@@ -76,6 +76,65 @@ test "a log is refused just when one name is typed in two ways" {
   expect 2000 <= refused <= 8000
 }
 
+fn in_any_case(edit rng: Rng, word: Str) -> Text {
+  var typed = ""
+  for char in word.chars {
+    typed.add(if rng.chance(0.3) { "{char}".upper_ascii() } else { "{char}" })
+  }
+
+  typed
+}
+
+const probe_endings: List<Text> = ["", "s", "2", " 2", "_core", " (°C)", ", middle"]
+const other_columns: List<Text> = ["cooler temperature", "temp", "temperatur", "time 2", "batch id"]
+
+// `is_probe` says that its heading begins with "temperature".
+data Column { heading: Text, cell: Text, is_probe: Bool }
+
+fn draw_columns(edit rng: Rng) -> List<Column> {
+  var columns: List<Column> = [
+    Column { heading: "batch", cell: "soup", is_probe: false },
+    Column { heading: "time", cell: "2027-01-05T14:00Z", is_probe: false },
+    Column { heading: "temperature", cell: "70", is_probe: true },
+  ]
+  for other in rng.sample(other_columns, rng.between(0, 3)) {
+    columns.push(Column { heading: other, cell: "90", is_probe: false })
+  }
+
+  for ending in rng.sample(probe_endings, rng.between(0, 2)) {
+    cell = if rng.chance(0.5) { "90" } else { "" }
+    columns.push(Column { heading: "temperature{ending}", cell, is_probe: true })
+  }
+
+  for edit column in columns { column.heading = in_any_case(edit rng, column.heading) }
+  rng.shuffle(edit columns)
+  columns
+}
+
+test "a log is refused just when a second heading begins with temperature" {
+  var rng = random.new(1), refused = 0
+  for _ in 0..3000 {
+    columns = draw_columns(edit rng)
+    padding = ["", " ", "\t", "\u{a0}"][rng.below(4)]
+    log = columns.map(column => "\"{padding}{column.heading}{padding}\"").join(",")
+      + "\n{columns.map(column => column.cell).join(",")}\n"
+
+    var probes = columns.filter(column => column.is_probe).map(column => column.heading)
+    own = probes.find_where(name => name.size == "temperature".size) else panic("it's always there")
+    probes.remove(own)
+    if probes.first() is some(second) {
+      message = "\"{second}\" looks like a second column of temperatures, "
+        + "so give each reading its own row"
+      expect (log, problem(log)) == (log, message)
+      refused += 1
+    } else {
+      expect parse(log, none, -100)[0].entries.map(entry => entry.reading.temperature) == [70]
+    }
+  }
+
+  expect 1000 <= refused <= 2500
+}
+
 test "an offset is used, whatever the zone" {
   kitchen = if each(true, false) { some(chicago()) } else { none }
   expect time_of("2027-01-05T14:00:05.25+05:30", kitchen) == "2027-01-05T08:30:05.250Z 330"
