@@ -87,6 +87,8 @@ Rules 1 to 7 hold for each cooling, apart from the exceptions under "Cooks and r
   "SS". Turkish capitals count as a misspelling, so "KIYMA" and "kıyma" are two batches.
 - Headings may be in any order and case, but no two may be the same. Other columns and empty rows
   are passed over. Any other row needs a cell for each heading, so a line of spaces is refused.
+- A log's second heading that begins with "temperature" is refused even if its column is empty or
+  holds no readings, as `temperature unit` would.
 - A CR with no LF after it counts as a line break in a cell, so a file whose lines end that way is
   refused.
 - Nothing that's read is rounded in a batch's favor. A temperature with more than 6 decimal places

@@ -56,6 +56,10 @@ is above that start. This holds anywhere in a batch, whatever `--max-gap` is, an
 logger stopped and whose name was used again the next day. **A reused name can still hide a pot,** if
 the next one comes sooner or is only logged once it's cold, so give each pot its own.
 
+Give each reading its own row. A log is refused if, besides `temperature`, it has another heading that
+begins with "temperature", in any case. Other columns are passed over, so **a probe under any other
+heading is ignored,** such as `probe 2` or `core temperature`.
+
 In either file, a cell with a line break is refused, in any column or heading, since stray quotes
 such as ditto marks could otherwise join two rows. So a note has to fit on one line. A quoted cell
 may have commas and doubled quotes.

@@ -57,7 +57,7 @@ pub fn parse(text: Str, kitchen: Zone?, coldest: Temperature) -> List<Batch> {
   claim if succeeds { has_distinct_names(result) }
 
   var entries_by_name = Map<Text, List<Entry>>()
-  sheet.each_row(text, ["batch", "time", "temperature"], row => {
+  sheet.each_row(text, ["batch", "time", "temperature"], refuse_second_probe, row => {
     invariant every _, entries in entries_by_name {
       entries.size > 0 and every entry in entries { entry.reading.temperature >= coldest }
     }
@@ -80,6 +80,19 @@ pub fn parse(text: Str, kitchen: Zone?, coldest: Temperature) -> List<Batch> {
   batches = entries_by_name.map((name, entries) => Batch { name, entries })
   refuse_look_alikes(batches)
   batches
+}
+
+// Other columns are passed over, so a second probe's would be too, however warm it read.
+fn refuse_second_probe(headings: Row) {
+  own = headings.cells.find_where(heading => heading.lower_ascii() == "temperature") else return
+  for at, heading in headings.cells {
+    if at != own and heading.lower_ascii().starts_with("temperature") {
+      fail headings.bad_cell(
+        heading,
+        "looks like a second column of temperatures, so give each reading its own row",
+      )
+    }
+  }
 }
 
 // One pot under two names would be audited twice, each time without some of its readings.

@@ -135,6 +135,11 @@ test "a log is refused just when a second heading begins with temperature" {
   expect 1000 <= refused <= 2500
 }
 
+test "a log with numbered probes alone is told that it lacks the heading" {
+  expect problem("batch,time,temperature 1,temperature 2\nsoup,2027-01-05T14:00Z,70,90\n")
+    == "the first row has no heading called temperature"
+}
+
 test "an offset is used, whatever the zone" {
   kitchen = if each(true, false) { some(chicago()) } else { none }
   expect time_of("2027-01-05T14:00:05.25+05:30", kitchen) == "2027-01-05T08:30:05.250Z 330"

@@ -5,19 +5,26 @@ import ./crossing { Degrees, Temperature }
 
 pub data BadInput { line: Int?, message: Text }
 
-// The cells are trimmed, and in the order in which their columns were asked for.
+// The cells are trimmed.
 pub data Row { line: Int, cells: List<Text> }
 
 // Headings can be in any order and any case. Other columns and empty rows are passed over.
-pub fn each_row(text: Str, columns: [Str], handle: fn(Row) fails BadInput) {
+// `check_headings` gets every heading, and `handle` gets a row's cells in the order of `columns`.
+pub fn each_row(
+  text: Str,
+  columns: [Str],
+  check_headings: fn(Row) fails BadInput,
+  handle: fn(Row) fails BadInput,
+) {
   var reader = csv.line_reader(',')
   reader.max_row_bytes = text.size + 1  // No row is too long.
   var lines = text.lines()[..], names = List<Text>()
   while names.is_empty() and lines.first() is some(line) {
-    if read_line(edit reader, line) { names = reader.row }
+    if read_line(edit reader, line) { names = reader.row.map(name => copy unicode.trim(name)) }
     lines = lines[1..]
   }
 
+  check_headings(Row { line: reader.line, cells: names })
   positions = find_columns(names, reader.line, columns)
   for line in lines {
     if not read_line(edit reader, line) { continue }
@@ -47,7 +54,7 @@ fn find_columns(names: [Text], line: Int, columns: [Str]) -> List<Int> {
     every at in result { 0 <= at < names.size }
   }
 
-  headings = names.map(name => unicode.trim(name).lower_ascii())
+  headings = names.map(name => name.lower_ascii())
   filled = headings.filter(heading => not heading.is_empty())
   if Set.of(filled).size < filled.size { fail bad_csv(line, :duplicate_column) }
 

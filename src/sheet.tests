@@ -57,10 +57,15 @@ fn pick(edit rng: Rng, choices: [Str]) -> Text { choices[rng.below(choices.size)
 // As in the log, a row with no temperature is refused.
 fn rows_of(text: Str) -> List<List<Text>> {
   var rows = List<List<Text>>()
-  each_row(text, wanted.map(column => column[..]), row => {
-    _ = row.temperature(row.cells[2])
-    rows.push(row.cells)
-  })
+  each_row(
+    text,
+    wanted.map(column => column[..]),
+    _ => {},
+    row => {
+      _ = row.temperature(row.cells[2])
+      rows.push(row.cells)
+    },
+  )
 
   rows
 }

@@ -7,7 +7,12 @@ pub fn parse(text: Str) -> List<Stage> {
   claim if succeeds { result.size > 0 }
 
   var stages = List<Stage>()
-  sheet.each_row(text, ["start", "target", "allowed"], row => stages.push(parse_stage(row)))
+  sheet.each_row(
+    text,
+    ["start", "target", "allowed"],
+    _ => {},
+    row => stages.push(parse_stage(row)),
+  )
   if stages.is_empty() { fail BadInput { line: none, message: "there are no stages" } }
   stages
 }

@@ -17,6 +17,10 @@ test "a file from a spreadsheet is read" {
     == [Stage { start: 135, target: 70, allowed: 2h }]
 }
 
+test "a stage's other columns may begin with temperature" {
+  expect problem("start,target,allowed,temperature,temperature 2\n135,70,2h,F,F\n") == "accepted"
+}
+
 test "a stage that makes no sense is refused" {
   expect row_problem("70,70,2h") == `3: "70" isn't below the starting temperature`
   expect row_problem("70,41,240") == `3: "240" isn't a length of time, such as 2h, 90m or 1h30m`
