@@ -27,6 +27,11 @@ fn too_cold(line: Int, reading: Str, coldest: Str) -> Text {
     + "it's below --coldest, which is {coldest}"
 }
 
+fn too_hot(line: Int, reading: Str, hottest: Str) -> Text {
+  "log.csv, line {line}: \"{reading}\" isn't a possible temperature: "
+    + "it's above --hottest, which is {hottest}"
+}
+
 fn look_alike(line: Int, name: Str, earlier_line: Int, earlier: Str) -> Text {
   "log.csv, line {line}: \"{name}\" on line {line} and \"{earlier}\" on line {earlier_line} "
     + "differ only in case, spaces or how an accent is encoded"
@@ -230,6 +235,23 @@ test "a log is refused just when a reading is below --coldest" (seed: u64) with 
       } else {
         run_command(drawn.arguments)
       }
+  })
+}
+
+test "a failed probe doesn't count as a reheat" with scenarios {
+  rows = [
+    "stew,2027-01-05 08:00,135",
+    "stew,2027-01-05 09:00,120",
+    "stew,2027-01-05 09:58,110",
+    "stew,2027-01-05 09:59,999.9",
+    "stew,2027-01-05 10:00,110",
+    "stew,2027-01-05 10:59,90",
+    "stew,2027-01-05 11:50,70",
+    "stew,2027-01-05 12:50,40",
+  ]
+  with_tool(() => {
+    expect run_on(rows, "--cooked 165 --max-heating 2h --reheats 1")
+      == refused(too_hot(5, "999.9", "500"))
   })
 }
 
