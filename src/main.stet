@@ -32,6 +32,7 @@ data Options {
   max_hot_gap: TimeLimit = 4h,  // the longest time between readings above the highest start
   zone: Text?,  // the time zone of times with no UTC offset, such as America/Chicago
   coldest: Temperature = -100,  // the lowest reading to believe, in the log's own scale
+  hottest: Temperature = 500,  // the highest reading to believe, in the log's own scale
   cooked: Temperature?,  // the temperature at which food is hot, to follow it through its cook
   max_heating: TimeLimit?,  // the longest acceptable time to get food up to --cooked
   reheats: Reheats?,  // how many reheats may restart a batch's clocks, which is 0 if left out
@@ -43,6 +44,7 @@ Options is cli.Cli {
   stages as "--stages FILE",
   zone as "--zone NAME",
   coldest as "--coldest TEMP",
+  hottest as "--hottest TEMP",
   cooked as "--cooked TEMP",
   reheats as "--reheats N"
 }
@@ -161,11 +163,13 @@ fn main() -> u8 {
     any load_inputs(_) returned inputs { inputs == (limits, batches) }
   }
 
-  // No verdict rests on a reading that's colder than the user said to believe.
+  // No verdict rests on a reading that's colder or hotter than the user said to believe.
   claim before print_audits(batches, _, _) {
     any cli.read<Options> returned options {
       every batch in batches {
-        every entry in batch.entries { entry.reading.temperature >= options.coldest }
+        every entry in batch.entries {
+          options.coldest <= entry.reading.temperature <= options.hottest
+        }
       }
     }
   }

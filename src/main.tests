@@ -255,6 +255,26 @@ test "a failed probe doesn't count as a reheat" with scenarios {
   })
 }
 
+// The limit is at one of the readings or the least step away, and may be below a start or --cooked.
+test "a log is refused just when a reading is above --hottest" (seed: u64, is_cooked: Bool)
+    with scenarios {
+  var rng = random.new(seed)
+  drawn = draw_case(edit rng, is_cooked)
+  in_order = drawn.rows.map(row => row.reading.temperature.units).sorted().reversed()
+  hottest =
+    in_order[if rng.chance(0.7) { 0 } else { rng.below(in_order.size) }] + rng.between(-1, 1)
+  with_tool(() => {
+    write_file("stages.csv", drawn.stages_csv)
+    write_file("log.csv", drawn.log_csv)
+    expect run_command("{drawn.arguments} --hottest {number(hottest)}")
+      == if drawn.rows.first_where(row => row.reading.temperature.units > hottest) is some(row) {
+        refused(too_hot(row.line, number(row.reading.temperature.units), number(hottest)))
+      } else {
+        run_command(drawn.arguments)
+      }
+  })
+}
+
 test "a warm reading isn't lost under a look-alike name" with scenarios {
   (name, other) =
     each(("soup", "Soup"), ("Pot 1", "pot1"), ("purée", "PURÉE"), ("purée 1", "PURE\u{301}E1"))
