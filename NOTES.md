@@ -12,7 +12,7 @@ Rules 1 to 7 hold for each cooling, apart from the exceptions under "Cooks and r
 5. A batch passes only if its log shows the start and the finish of every stage.
 6. No reading is ignored, and readings that disagree never count in the batch's favor.
 7. A batch that met every limit, with readings to show it, passes.
-8. No verdict rests on a reading colder than `--coldest`.
+8. No verdict rests on a reading colder than `--coldest` or hotter than `--hottest`.
 9. Two batches in one report never have names that differ only in case, spaces or an accent's
    encoding.
 10. Every row that's typed is read as a row of its own, or the file is refused.
@@ -96,7 +96,8 @@ Rules 1 to 7 hold for each cooling, apart from the exceptions under "Cooks and r
 - `--zone` refuses CET, EET, EST, GMT, HST and MST, since the places that use each of them change
   their clocks differently, and the wrong one could hide an hour.
 - A time that falls outside the years 0 to 9999 in UTC is refused.
-- A temperature below -459.67 or above 1,000,000 is refused, in either file or as `--coldest`.
-- `--coldest` applies to readings alone, so a stage may go below it. It isn't in the report.
+- A temperature below -459.67 or above 1,000,000 is refused, in either file or as an option.
+- `--coldest` and `--hottest` apply to readings alone, so a stage or `--cooked` may lie beyond them.
+  Neither is in the report, and nor is `--max-hot-gap`.
 - A file's final line break is optional.
 - A file with no stages or no readings is refused.

@@ -46,6 +46,10 @@ food is still hot.
 with a colder one, such as an unplugged probe's -196.6, is refused. A wrong reading at or above
 `--coldest` is believed, so set it close: `--coldest 25` also catches a 75 that was cut short to 7.
 
+`--hottest` is the highest reading to believe, and is 500 if left out. A log with a hotter one, such
+as a failed probe's 999.9, is refused. **A wrong reading up to `--hottest` is believed,** and can count
+as a reheat, so set that close too.
+
 A log is refused if two names differ only in case, spaces or how an accent is encoded, as "Pot 1"
 and "pot1" do. A name that's misspelled in any other way makes a second batch, and the first is
 judged without those readings. "puree" and "purée" are two batches.
@@ -187,8 +191,8 @@ Of `--brief`:
   rounded this way, and that the readings are left out, are only tested.
 
 Of the whole command:
-- No verdict rests on a reading below `--coldest`. That such a log is refused, and that no other is
-  refused for being too cold, is only tested.
+- No verdict rests on a reading below `--coldest` or above `--hottest`. That such a log is refused,
+  and that no other is refused for being too cold or too hot, is only tested.
 - No batch in a report has a gap longer than `--max-hot-gap` between two times whose readings are all
   above the highest start. The check refuses no other batch. Its message is only tested.
 - No two batches have the same name once case, spaces and the encoding of accents are set aside.

@@ -52,7 +52,7 @@ test "a longer --max-hot-gap accepts the log, and isn't in the report" with scen
 
     """
   with_log(two_pots, () => {
-    expect run_command("{usual} --max-hot-gap 23h30m --brief")
+    expect run_command("{usual} --max-hot-gap 23h30m --hottest 170 --brief")
       == CommandResult { exit_code: 0, stdout: report }
   })
 }

@@ -47,10 +47,10 @@ fn name_key(name: Str) -> Text {
 fn is_any_space(char: Char) -> Bool { char.is_space() or char is '\u{200b}' | '\u{feff}' }
 
 // Batches come in the order of their first rows. `kitchen` is the zone of times with no offset.
-pub fn parse(text: Str, kitchen: Zone?, coldest: Temperature) -> List<Batch> {
+pub fn parse(text: Str, kitchen: Zone?, coldest: Temperature, hottest: Temperature) -> List<Batch> {
   claim if succeeds {
     every batch in result {
-      every entry in batch.entries { entry.reading.temperature >= coldest }
+      every entry in batch.entries { coldest <= entry.reading.temperature <= hottest }
     }
   }
 
@@ -59,7 +59,8 @@ pub fn parse(text: Str, kitchen: Zone?, coldest: Temperature) -> List<Batch> {
   var entries_by_name = Map<Text, List<Entry>>()
   sheet.each_row(text, ["batch", "time", "temperature"], refuse_second_probe, row => {
     invariant every _, entries in entries_by_name {
-      entries.size > 0 and every entry in entries { entry.reading.temperature >= coldest }
+      entries.size > 0
+        and every entry in entries { coldest <= entry.reading.temperature <= hottest }
     }
 
     [name, time_cell, temperature_cell] = row.cells else panic("three columns were asked for")
@@ -68,7 +69,8 @@ pub fn parse(text: Str, kitchen: Zone?, coldest: Temperature) -> List<Batch> {
     }
 
     (time, utc_offset) = parse_time(row, time_cell, kitchen)
-    reading = Reading { time, temperature: parse_temperature(row, temperature_cell, coldest) }
+    temperature = parse_temperature(row, temperature_cell, coldest, hottest)
+    reading = Reading { time, temperature }
     entries_by_name.get_or_insert(name, []).push(Entry { reading, line: row.line, utc_offset })
   })
 
@@ -151,16 +153,20 @@ fn first_line_at(batch: Batch, time: Time) -> Int {
   (batch.entries.first_where(entry => entry.reading.time == time) else never).line
 }
 
-// `coldest` is checked before a temperature's own range, so that -999 is told of --coldest too.
-fn parse_temperature(row: Row, cell: Str, coldest: Temperature) -> Temperature {
-  if Degrees.read(cell) is some(logged) and logged < coldest {
-    fail row.bad_cell(
-      cell,
-      "isn't a possible temperature: it's below --coldest, which is {degrees(coldest)}",
-    )
+// The limits are checked before a temperature's own range, so that -999 is told of --coldest too.
+fn parse_temperature(
+  row: Row,
+  cell: Str,
+  coldest: Temperature,
+  hottest: Temperature,
+) -> Temperature {
+  problem = match Degrees.read(cell) {
+    some(logged) if logged < coldest => "below --coldest, which is {degrees(coldest)}"
+    some(logged) if logged > hottest => "above --hottest, which is {degrees(hottest)}"
+    else => return row.temperature(cell)
   }
 
-  row.temperature(cell)
+  fail row.bad_cell(cell, "isn't a possible temperature: it's {problem}")
 }
 
 // Returns the moment and its offset from UTC. It refuses what it would have to guess or round,

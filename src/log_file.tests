@@ -8,19 +8,19 @@ fn chicago() -> Zone { tzdata.load("America/Chicago") else panic("that's a zone"
 
 // The time in UTC and its offset in minutes, or else what's wrong with it.
 fn time_of(cell: Str, kitchen: Zone? = none) -> Text {
-  batches = parse("{heading}soup,{cell},70\n", kitchen, -100) catch e { return e.message }
+  batches = parse("{heading}soup,{cell},70\n", kitchen, -100, 500) catch e { return e.message }
   entry = batches[0].entries[0]
   "{time.format(entry.reading.time)} {entry.utc_offset / 60}"
 }
 
 fn problem(log: Str) -> Text {
-  _ = parse(log, none, -100) catch e { return e.message }
+  _ = parse(log, none, -100, 500) catch e { return e.message }
   "accepted"
 }
 
 test "rows are gathered by the name of their batch, which is kept as typed" {
   rows = ["purée", "Rice 1", " purée ", "puree"].map(name => "{name},2027-01-05T14:00Z,70")
-  batches = parse(heading + rows.join("\n"), none, -100)
+  batches = parse(heading + rows.join("\n"), none, -100, 500)
   expect batches.map(batch => "{batch.name} {batch.entries.map(entry => entry.line)}")
     == ["purée [2, 4]", "Rice 1 [3]", "puree [5]"]
 }
@@ -128,7 +128,7 @@ test "a log is refused just when a second heading begins with temperature" {
       expect (log, problem(log)) == (log, message)
       refused += 1
     } else {
-      expect parse(log, none, -100)[0].entries.map(entry => entry.reading.temperature) == [70]
+      expect parse(log, none, -100, 500)[0].entries.map(entry => entry.reading.temperature) == [70]
     }
   }
 
@@ -183,12 +183,12 @@ test "a time that can't be kept exactly is refused" {
 }
 
 test "a bad row is refused, and not skipped" {
-  expect parse("{heading},2027-01-05T14:00Z,70\n", none, -100) fails BadInput {
+  expect parse("{heading},2027-01-05T14:00Z,70\n", none, -100, 500) fails BadInput {
     line: some(2),
     message: "the batch has no name",
   }
 
-  expect parse("{heading}\nsoup,2027-01-05T14:00Z,\n", none, -100) fails BadInput {
+  expect parse("{heading}\nsoup,2027-01-05T14:00Z,\n", none, -100, 500) fails BadInput {
     line: some(3),
     ..,
   }
@@ -201,7 +201,7 @@ test "stray quotes can't hide a reading" {
     "by,batch,time,temperature\n\",soup,2027-01-05T15:00Z,90\r\n\",soup,2027-01-05T17:00Z,70\n",
     "batch,time,temperature\n\",2027-01-05T15:00Z,90\n\",2027-01-05T17:00Z,70\n",
   )
-  expect parse(log, none, -100) fails BadInput {
+  expect parse(log, none, -100, 500) fails BadInput {
     line: some(2),
     message: "a cell has a line break or a stray quote",
   }
@@ -209,29 +209,29 @@ test "stray quotes can't hide a reading" {
 
 test "a stray quote among the headings can't hide a reading" {
   log = "batch,time,temperature,\"\nsoup,2027-01-05T15:00Z,90,\"\nsoup,2027-01-05T17:00Z,70,\n"
-  expect parse(log, none, -100) fails BadInput { line: some(1), .. }
+  expect parse(log, none, -100, 500) fails BadInput { line: some(1), .. }
 }
 
 test "stray quotes can't hide a reading whose row leaves off its last cells" {
   log = "batch,time,temperature,note,by\n"
     + "soup,2027-01-05T15:00Z,40,,\"\n"
     + "soup,2027-01-05T17:00Z,90,\"\n"
-  expect parse(log, none, -100) fails BadInput { line: some(2), .. }
+  expect parse(log, none, -100, 500) fails BadInput { line: some(2), .. }
 }
 
 test "stray quotes can't hide a reading after a line that ends in CR alone" {
   log = "batch,time,temperature,by\nsoup,2027-01-05T15:00Z,40,\"\rsoup,2027-01-05T17:00Z,90,\"\n"
-  expect parse(log, none, -100) fails BadInput { line: some(2), .. }
+  expect parse(log, none, -100, 500) fails BadInput { line: some(2), .. }
 }
 
 test "a row that stops at a stray quote can't take a later row's temperature" {
   log = "batch,time,note,temperature\nsoup,2027-01-05T15:00Z,\"\nsoup,2027-01-05T19:00Z,\",40\n"
-  expect parse(log, none, -100) fails BadInput { line: some(2), .. }
+  expect parse(log, none, -100, 500) fails BadInput { line: some(2), .. }
 }
 
 test "a row that stops at a stray quote can't take another batch's reading" {
   log = "batch,note,time,temperature\nrice,\"\nsoup,\",2027-01-05T15:30Z,69\n"
-  expect parse(log, none, -100) fails BadInput { line: some(2), .. }
+  expect parse(log, none, -100, 500) fails BadInput { line: some(2), .. }
 }
 
 fn with_note(note: Str) -> Text {
@@ -255,5 +255,8 @@ test "a quote that's never closed is refused, and so is a CR outside quotes" {
 }
 
 test "a log without readings is refused" {
-  expect parse(heading, none, -100) fails BadInput { line: none, message: "there are no readings" }
+  expect parse(heading, none, -100, 500) fails BadInput {
+    line: none,
+    message: "there are no readings",
+  }
 }

@@ -100,7 +100,7 @@ fn load_inputs(options: Options) -> (Limits, List<Batch>) {
 
   limits = Limits { stages, max_gap: options.max_gap, cooking }
   batches = load(options.log, text => {
-    parsed = log_file.parse(text, kitchen, options.coldest)
+    parsed = log_file.parse(text, kitchen, options.coldest, options.hottest)
     for batch in parsed { log_file.refuse_hot_gap(batch, limits, options.max_hot_gap) }
     parsed
   })

@@ -165,8 +165,7 @@ test "bad input is refused before anything is reported" with scenarios {
   with_tool(() => {
     expect run_on(["soup,2027-01-05 14:00,135", "soup,2027-01-05 15:00,-999"])
       == refused(too_cold(3, "-999", "-100"))
-    expect run_on(["soup,2027-01-05 14:00,1000001"])
-      == refused(`log.csv, line 2: "1000001" isn't a possible temperature`)
+    expect run_on(["soup,2027-01-05 14:00,1000001"]) == refused(too_hot(2, "1000001", "500"))
     expect run_on([]) == refused("log.csv: there are no readings")
     expect run_command("log.csv --stages log.csv --max-gap 1h")
       == refused("log.csv: the first row has no heading called start")
@@ -210,12 +209,13 @@ test "a reading exactly at --coldest is believed, and that's -100 if left out" w
   })
 }
 
-test "--coldest has to be one temperature" with scenarios {
-  value = each("", "cold", "25F", "NaN", "25.0000001", "-459.670001", "1000001", "1 --coldest 2")
+test "--coldest and --hottest each have to be one temperature" with scenarios {
+  option = each("--coldest", "--hottest")
+  value = each("", "cold", "25F", "NaN", "25.0000001", "-459.670001", "1000001", "1 {option} 2")
   with_tool(() => {
-    result = run_command("{usual} --coldest {value}")
+    result = run_command("{usual} {option} {value}")
     expect result.exit_code == 2 and result.stdout == ""
-    expect result.stderr.contains("--coldest") and not result.stderr.contains("log.csv")
+    expect result.stderr.contains(option) and not result.stderr.contains("log.csv")
   })
 }
 
@@ -252,6 +252,29 @@ test "a failed probe doesn't count as a reheat" with scenarios {
   with_tool(() => {
     expect run_on(rows, "--cooked 165 --max-heating 2h --reheats 1")
       == refused(too_hot(5, "999.9", "500"))
+  })
+}
+
+test "a reading exactly at --hottest is believed, and that's 500 if left out" with scenarios {
+  (option, hottest, above) = each(
+    ("", "500", "500.000001"),
+    ("--hottest 212", "212", "212.5"),
+    ("--hottest=1000000", "1000000", "1000000.000001"),
+  )
+  cooled = ["stock,2027-01-05 15:00,70", "stock,2027-01-05 16:00,41"]
+  with_tool(() => {
+    expect run_on(cooled + ["stock,2027-01-05 14:00,{hottest}"], option).exit_code == 0
+    expect run_on(cooled + ["stock,2027-01-05 14:00,{above}"], option)
+      == refused(too_hot(4, above, hottest))
+  })
+}
+
+test "a stage's start and --cooked may be above --hottest" with scenarios {
+  rows = ["soup,2027-01-05 14:00,120", "soup,2027-01-05 15:00,41"]
+  cooking = "--cooked 165 --max-heating 2h"
+  with_tool(() => {
+    result = run_on(rows, "{cooking} --hottest 120")
+    expect result.exit_code == 1 and result == run_on(rows, cooking)
   })
 }
 
@@ -413,7 +436,7 @@ test "the most distant times and temperatures are audited" with scenarios {
   with_tool(() => {
     result = run_on(
       ["soup,0000-01-01 00:00Z,1000000", "soup,9999-12-31 23:59:59.999999Z,-459.67"],
-      "--coldest -459.67",
+      "--coldest -459.67 --hottest 1000000",
     )
     expect result.exit_code == 1
     expect result.stdout.contains("no reading for 87658199h 59m 59.999999s\n")

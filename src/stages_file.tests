@@ -27,6 +27,7 @@ test "a stage that makes no sense is refused" {
   expect row_problem("70,41,0m") == `3: "0m" allows no time`
   expect row_problem("70,41,-4h") == `3: "-4h" allows no time`
   expect row_problem("70,-999,4h") == `3: "-999" isn't a possible temperature`
+  expect row_problem("1000001,41,4h") == `3: "1000001" isn't a possible temperature`
 }
 
 test "a temperature is never rounded or guessed" {

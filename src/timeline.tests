@@ -7,7 +7,7 @@ import ./log_file
 
 fn timeline_of(rows: [Str]) -> Text {
   log = "batch,time,temperature\n" + rows.map(row => "soup,{row}\n").join("")
-  entries = log_file.parse(log, none, -100)[0].entries
+  entries = log_file.parse(log, none, -100, 500)[0].entries
   limits = Limits { stages: [Stage { start: 135, target: 70, allowed: 2h }], max_gap: 30m }
   table_of(entries, follow(entries.map(entry => entry.reading), limits))
 }
@@ -95,7 +95,7 @@ test "a reading is listed at the time that was written, or else refused for its 
   offset = each("", "Z", "-06:00", "+09:00")
   kitchen = tzdata.load(each("America/Chicago", "Asia/Tokyo", "UTC"))
   log = "batch,time,temperature\nsoup,{written}{offset},70\n"
-  batches = log_file.parse(log, kitchen, -100) catch e {
+  batches = log_file.parse(log, kitchen, -100, 500) catch e {
     expect date is "0000-01-01" | "9999-12-31"
     expect e.message.ends_with("is outside the years 0 to 9999")
     return
