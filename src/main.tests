@@ -120,6 +120,22 @@ test "a zone's abbreviation can't hide the hour that's gained" with scenarios {
   })
 }
 
+// From either 07:00 or 07:30, the first stage is too slow.
+test "a range of times isn't read as a UTC offset" with scenarios {
+  with_tool(() => {
+    expect run_on([
+      "rice,2027-01-05 07:00-07:30,135",
+      "rice,2027-01-05 08:45,100",
+      "rice,2027-01-05 09:45,70",
+      "rice,2027-01-05 10:45,40",
+    ])
+      == refused(
+        `log.csv, line 2: "2027-01-05 07:00-07:30" has a UTC offset that --zone didn't have then: `
+          + "if it's a range, give one time"
+      )
+  })
+}
+
 // Whoever gives the abbreviation on their own clock has to get their own clock's changes.
 test "an abbreviation is accepted as a zone only if it's right wherever it's used" {
   days = List.filled_by(365, day => Moment.from_seconds(1_798_804_800) + day * 24h)  // 2027
