@@ -146,6 +146,50 @@ test "an offset is used, whatever the zone" {
   expect time_of("2027-01-05 14:00:00.000001Z", kitchen) == "2027-01-05T14:00:00.000001Z 0"
 }
 
+// A zone's offset in minutes, before and after its clocks change.
+data Change { zone: Text, at: Text, before: Int, after: Int }
+
+const changes: List<Change> = [
+  Change { zone: "America/Chicago", at: "2027-03-14T08:00:00Z", before: -360, after: -300 },
+  Change { zone: "America/Chicago", at: "2027-11-07T07:00:00Z", before: -300, after: -360 },
+  Change { zone: "America/St_Johns", at: "2027-11-07T04:30:00Z", before: -150, after: -210 },
+  Change { zone: "Europe/London", at: "2027-10-31T01:00:00Z", before: 60, after: 0 },
+  Change { zone: "Australia/Sydney", at: "2027-04-03T16:00:00Z", before: 660, after: 600 },
+]
+
+// The ways to write an offset's size. A tag may follow, and its hyphens aren't signs.
+fn spellings(minutes: Int) -> List<Text> {
+  hours = (minutes / 60).zero_pad(2)
+  rest = (minutes % 60).zero_pad(2)
+  var all: List<Text> = ["{hours}:{rest}", "{hours}{rest}", "{hours}:{rest}[u-ca=iso8601]"]
+  if minutes % 60 == 0 { all.push(hours) }
+  all
+}
+
+// That includes -00:00, as in the range 23:30-00:00.
+test "an offset is refused just when it has a minus sign and --zone had another at that moment" {
+  change = changes[each(0..changes.size)]
+  since_change = each(-1h, -1us, 0s, 1h)
+  sign = each("-", " -", "+")
+  kitchen = tzdata.load(change.zone) else panic("that's a zone")
+  moment = (time.parse(change.at) else panic("that's a time")) + since_change
+  real = if since_change < 0s { change.before } else { change.after }
+  for size in 0..24 * 60 by 30 {
+    minutes = if sign == "+" { size } else { -size }
+    for spelling in spellings(size) {
+      cell = "{zone.format("%F %T%.f", moment + minutes * 1m)}{sign}{spelling}"
+      as_written = "{time.format(moment)} {minutes}"
+      expect time_of(cell) == as_written
+      expect time_of(cell, kitchen)
+        == if sign == "+" or minutes == real {
+          as_written
+        } else {
+          "\"{cell}\" has a UTC offset that --zone didn't have then: if it's a range, give one time"
+        }
+    }
+  }
+}
+
 test "a local time needs a zone" {
   expect time_of("2027-01-05 14:00", chicago()) == "2027-01-05T20:00:00.000Z -360"
   expect time_of("2027-07-05 14:00:00.000001", chicago()) == "2027-07-05T19:00:00.000001Z -300"
