@@ -95,6 +95,7 @@ Rules 1 to 7 hold for each cooling, apart from the exceptions under "Cooks and r
   is refused, and so is a time that has no minutes or is finer than a microsecond.
 - `--zone` refuses CET, EET, EST, GMT, HST and MST, since the places that use each of them change
   their clocks differently, and the wrong one could hide an hour.
+- `-00:00` has a minus sign, so `23:30-00:00` is refused unless `--zone` was at UTC then.
 - A time that falls outside the years 0 to 9999 in UTC is refused.
 - A temperature below -459.67 or above 1,000,000 is refused, in either file or as an option.
 - `--coldest` and `--hottest` apply to readings alone, so a stage or `--cooked` may lie beyond them.

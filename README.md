@@ -42,6 +42,10 @@ built in.
 skipped is refused. Without `--cooked`, a batch's log should cover one cooling, and begin while the
 food is still hot.
 
+A range such as `07:00-07:30` looks like a time with an offset. So with `--zone`, an offset with a
+minus sign is refused unless the zone had it at that moment. **A range can still pass for an offset
+that's accepted,** as `05:30-06:00` does in a Chicago winter, or any range without `--zone`.
+
 `--coldest` is the lowest reading to believe, in the log's own scale, and is -100 if left out. A log
 with a colder one, such as an unplugged probe's -196.6, is refused. A wrong reading at or above
 `--coldest` is believed, so set it close: `--coldest 25` also catches a 75 that was cut short to 7.

@@ -178,6 +178,17 @@ fn parse_time(row: Row, cell: Str, kitchen: Zone?) -> (Time, OffsetSeconds) {
 
   if parsed.offset is some(seconds) {
     moment = parsed.moment() else fail row.bad_cell(cell, "is outside the years 0 to 9999")
+
+    // A range such as 07:00-07:30 is also a time with an offset, and only the zone can tell which.
+    if kitchen is some(local)
+        and has_minus_offset(cell)
+        and seconds != local.offset_at(moment).seconds {
+      fail row.bad_cell(
+        cell,
+        "has a UTC offset that --zone didn't have then: if it's a range, give one time",
+      )
+    }
+
     return (moment, seconds)
   }
 
@@ -199,4 +210,11 @@ fn parse_time(row: Row, cell: Str, kitchen: Zone?) -> (Time, OffsetSeconds) {
 // ISO 8601 lets a time leave out its minutes or its hours, which would be read as zero.
 fn has_minutes(cell: Str) -> Bool {
   cell.get(10) is some('T' | 't' | ' ') and cell.get(13) is some(':')
+}
+
+// This looks at the text, since -00:00 is parsed just as Z is. The date has hyphens too, and so may
+// a tag such as [u-ca=iso8601].
+fn has_minus_offset(cell: Str) -> Bool {
+  (untagged, _) = cell.cut('[')
+  untagged.cut(':') is (_, some(after_hour)) and after_hour.has('-')
 }

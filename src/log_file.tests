@@ -140,7 +140,7 @@ test "a log with numbered probes alone is told that it lacks the heading" {
     == "the first row has no heading called temperature"
 }
 
-test "an offset is used, whatever the zone" {
+test "Z or an offset with a plus sign is used, whatever the zone" {
   kitchen = if each(true, false) { some(chicago()) } else { none }
   expect time_of("2027-01-05T14:00:05.25+05:30", kitchen) == "2027-01-05T08:30:05.250Z 330"
   expect time_of("2027-01-05 14:00:00.000001Z", kitchen) == "2027-01-05T14:00:00.000001Z 0"

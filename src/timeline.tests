@@ -93,7 +93,11 @@ test "a reading is listed at the time that was written, or else refused for its 
   date = each("0000-01-01", "0000-01-02", "1800-01-01", "2027-01-05", "9999-12-30", "9999-12-31")
   written = "{date} {each("00:00:00", "12:00:00", "23:59:59")}"
   offset = each("", "Z", "-06:00", "+09:00")
-  kitchen = tzdata.load(each("America/Chicago", "Asia/Tokyo", "UTC"))
+  place = each("America/Chicago", "Asia/Tokyo", "UTC")
+
+  // A zone that didn't have -06:00 refuses it, and Chicago first had it in 1883.
+  is_foreign = offset == "-06:00" and (place != "America/Chicago" or date < "1883")
+  kitchen = if is_foreign { none } else { tzdata.load(place) }
   log = "batch,time,temperature\nsoup,{written}{offset},70\n"
   batches = log_file.parse(log, kitchen, -100, 500) catch e {
     expect date is "0000-01-01" | "9999-12-31"
