@@ -387,6 +387,49 @@ test "honest notes, spaces around a name and names that differ by an accent are 
   })
 }
 
+test "empty rows above the headings are passed over in both files, and their lines count"
+    with scenarios {
+  log = """
+    ,,,
+
+     ,{" "}
+    batch,time,temperature,cooler temperature
+    ham,2027-11-07 00:50,135,38
+    ham,2027-11-07 01:50-05:00,100,38
+    ham,2027-11-07 01:40-06:00,70,39
+    ham,2027-11-07 08:10Z,50,38
+    ham,2027-11-07 09:40+01:00,41,38
+
+    """
+  report = """
+    Cooling audit, allowing up to 1h between readings
+
+    Batch ham: PASS
+      Stage  Start  Target  Took    Allowed  Result
+          1    135      70  1h 50m  2h       in time
+          2     70      41  1h      4h       in time
+
+      Line  Time                        Temperature  Note
+         5  2027-11-07 00:50:00 -05:00          135
+            2027-11-07 00:50:00 -05:00          135  stage 1 starts
+         6  2027-11-07 01:50:00 -05:00          100
+         7  2027-11-07 01:40:00 -06:00           70
+            2027-11-07 01:40:00 -06:00           70  stage 1 finishes
+            2027-11-07 01:40:00 -06:00           70  stage 2 starts
+         8  2027-11-07 08:10:00 +00:00           50
+         9  2027-11-07 09:40:00 +01:00           41
+            2027-11-07 09:40:00 +01:00           41  stage 2 finishes
+
+    1 batch: 1 passed, 0 failed as too slow, 0 failed as unproven
+
+    """
+  with_tool(() => {
+    write_file("stages.csv", concat([",,\n", stages]))
+    write_file("log.csv", log)
+    expect run_command(usual) == CommandResult { exit_code: 0, stdout: report }
+  })
+}
+
 test "stray quotes that join two rows are refused where the first begins" with scenarios {
   log = """
     batch,note,time,temperature
