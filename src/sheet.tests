@@ -125,3 +125,40 @@ fn refusal(text: Str) -> Text {
   _ = rows_of(text) catch e { return "{e.line else 0}: {e.message}" }
   "accepted"
 }
+
+// Every heading and row that's read, and then any refusal, with `skipped` taken off each line.
+fn outcome(text: Str, skipped: Int = 0) -> List<Text> {
+  var headings = List<Text>(), seen = List<Text>()
+  each_row(
+    text,
+    wanted.map(column => column[..]),
+    row => { headings = row.cells },
+    row => seen.push("{row.line - skipped}: {row.cells}"),
+  ) catch e {
+    seen.push("{e.line.map(line => line - skipped) else 0}: {e.message}")
+  }
+
+  headings + seen
+}
+
+fn draw_empty_row(edit rng: Rng) -> Text {
+  blanks = ["", "", "", " ", "  ", "\t", "\u{a0}", "\"\"", "\" \""]
+  cells = List.filled_by(rng.between(1, 12), _ => pick(edit rng, blanks))
+  cells.join(",") + pick(edit rng, ["\n", "\r\n"])
+}
+
+// What's below them may be a good sheet, a broken one, or nothing at all.
+test "empty rows above the headings change nothing but line numbers" {
+  var rng = random.new(1)
+  for _ in 0..10_000 {
+    below = if rng.chance(0.9) {
+      draw_typed(edit rng).text
+    } else {
+      pick(edit rng, ["", "batch,time\n", "batch,time,Time\n", ",title,\nbatch,time,temperature\n"])
+    }
+
+    above = List.filled_by(rng.between(1, 4), _ => draw_empty_row(edit rng))
+    text = pick(edit rng, ["", "\u{feff}"]) + above.join("") + below
+    expect (text, outcome(text, skipped: above.size)) == (text, outcome(below))
+  }
+}
