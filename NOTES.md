@@ -26,6 +26,7 @@ Rules 1 to 7 hold for each cooling, apart from the exceptions under "Cooks and r
     in every row, including a cook, a reheat and a time that's only "logged".
 16. No batch in a report has a gap longer than `--max-hot-gap` between two times whose readings are
     all above the highest start.
+17. Empty rows above the headings change nothing but line numbers.
 
 ### Cooks and reheats
 - A reading at or above `--cooked` is hot. Of readings at one time, the coldest decides whether food
@@ -86,7 +87,8 @@ Rules 1 to 7 hold for each cooling, apart from the exceptions under "Cooks and r
   two with no width (U+200B, U+FEFF). Case follows Unicode's default rules, so "ß" clashes with
   "SS". Turkish capitals count as a misspelling, so "KIYMA" and "kıyma" are two batches.
 - Headings may be in any order and case, but no two may be the same. Other columns and empty rows
-  are passed over. Any other row needs a cell for each heading, so a line of spaces is refused.
+  are passed over. Below the headings, any line with something on it needs a cell for each heading,
+  so a line of spaces is refused there.
 - A log's second heading that begins with "temperature" is refused even if its column is empty or
   holds no readings, as `temperature unit` would.
 - A CR with no LF after it counts as a line break in a cell, so a file whose lines end that way is

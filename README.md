@@ -28,8 +28,8 @@ if every batch passes, 1 if any fails, 2 if the input can't be used, and 3 if th
 written. One bad row stops the whole audit, with a message that gives its line.
 
 ## Input
-Both files are UTF-8 CSV. Use Fahrenheit or Celsius, but the same in both. No cooling limit is
-built in.
+Both files are UTF-8 CSV, and may have empty rows above their headings. Use Fahrenheit or Celsius,
+but the same in both. No cooling limit is built in.
 
 | Stages | Log, with rows in any order |
 |-|-|

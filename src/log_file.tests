@@ -299,6 +299,7 @@ test "a quote that's never closed is refused, and so is a CR outside quotes" {
 }
 
 test "a log without readings is refused" {
+  expect problem(",,\n \n") == "the first row has no heading called batch"
   expect parse(heading, none, -100, 500) fails BadInput {
     line: none,
     message: "there are no readings",

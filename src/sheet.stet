@@ -20,7 +20,10 @@ pub fn each_row(
   reader.max_row_bytes = text.size + 1  // No row is too long.
   var lines = text.lines()[..], names = List<Text>()
   while names.is_empty() and lines.first() is some(line) {
-    if read_line(edit reader, line) { names = reader.row.map(name => copy unicode.trim(name)) }
+    if read_line(edit reader, line) and not is_empty_row(reader.row) {
+      names = reader.row.map(name => copy unicode.trim(name))
+    }
+
     lines = lines[1..]
   }
 
@@ -29,10 +32,12 @@ pub fn each_row(
   for line in lines {
     if not read_line(edit reader, line) { continue }
     if reader.row.size != names.size { fail bad_csv(reader.line, :wrong_cell_count) }
-    if reader.row.all(cell => cell.is_blank()) { continue }
+    if is_empty_row(reader.row) { continue }
     handle(Row { line: reader.line, cells: positions.map(at => copy unicode.trim(reader.row[at])) })
   }
 }
+
+fn is_empty_row(cells: [Text]) -> Bool { cells.all(cell => cell.is_blank()) }
 
 // Returns false for an empty line. A row has to end on the line where it begins, since to CSV two
 // stray quotes, such as ditto marks, make one cell of all that's between them.

@@ -39,6 +39,7 @@ test "a temperature is never rounded or guessed" {
 test "a file without stages is refused" {
   expect problem("start,target,allowed\n") == "0: there are no stages"
   expect problem("") == "0: the first row has no heading called start"
+  expect problem(",,\n \n") == "0: the first row has no heading called start"
   expect problem("start,target\n135,70\n") == "0: the first row has no heading called allowed"
 }
 
