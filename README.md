@@ -225,5 +225,9 @@ Random files with stray quotes and short rows have to be read in full or refused
 break in a cell has to be refused at that row. Random names are typed in many ways, and a log has to
 be refused just when two of them clash.
 
+Three more rules are only tested: the refusal of a second temperature heading, on random headings;
+the refusal of an offset that `--zone` didn't have, on each side of a change of the clocks; and that
+empty rows above the headings change nothing but line numbers, on random files, both good and broken.
+
 ### Checked at run time
 The program stops if a row that it has read doesn't have the three cells that were asked for.
