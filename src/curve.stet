@@ -78,6 +78,8 @@ pub fn Curve.new(readings: [Reading]) -> Curve {
   var points = List<Point>()
   for at, reading in sorted {
     invariant is_in_order(points), describes(points, sorted[..at])
+
+    // The last point is at the latest time so far, so a reading either joins it or follows it.
     invariant if at > 0 {
       points.size > 0 and points[points.size - 1].time == sorted[at - 1].time
     }

@@ -141,7 +141,6 @@ proof fn finishes_after(
     target,
     moment,
   )
-  prove fall.excess(target, moment.micros()) > 0
   if finished < moment { line_falls(fall, target, finished.micros(), moment.micros()) }
 }
 

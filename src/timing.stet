@@ -137,7 +137,7 @@ proof fn marks_are_in_order(curve: Curve, start: Temperature, target: Temperatur
 
   // These settle it if some point is both down to the start and above the target.
   prove find_start(curve, start).within(curve) <= points[first].time
-  prove points[last].time <= find_finish(curve, target).within(curve)
+  prove points[last].time <= find_finish(curve, target).within(curve)  // It's still too warm there.
   if last < first {
     // Both crossings are between the same two points.
     prove last == first - 1
