@@ -35,6 +35,8 @@ Rules 1 to 7 hold for each cooling, apart from the exceptions under "Cooks and r
   - And 69 and 72 at one time haven't reached 70, so they start no heating's clock, and that stage
     is timed until the reheat. With a short `--max-heating`, that can pass where the 69 alone is too
     slow, which is an exception to rule 6.
+  - And 170 and 164 at one time aren't hot, so they're no reheat and end no heating. That too can
+    pass where the 170 alone is too slow, which is another exception to rule 6.
 - A batch that begins below the highest start and has a hot reading is cooking until the first one,
   where its first cooling begins. Gaps in a cook fail nothing, though rule 16 holds there too.
 - Once a cooling has started a stage, the next hot reading is a reheat, which ends that cooling and
@@ -82,7 +84,10 @@ Rules 1 to 7 hold for each cooling, apart from the exceptions under "Cooks and r
 - A log that misses a stage's start or finish is too slow if the part it covers is already over.
 - Readings at one time are listed warmest first. That one is noted as "back above" a target if any
   reading at the time before was at or below it.
-- Spaces around a cell are dropped, including those around a batch's name.
+- A crossing is shown in the UTC offset of the reading before it. So around a change of the clocks,
+  it can show the right moment as a time that the kitchen's clock never read.
+- Spaces around a cell are dropped, including those around a batch's name. But a space beside a
+  quoted cell is refused, as in `14:00, "rice, brown"`.
 - When names are compared, a space is any of Unicode's, including a tab, a no-break space and the
   two with no width (U+200B, U+FEFF). Case follows Unicode's default rules, so "ß" clashes with
   "SS". Turkish capitals count as a misspelling, so "KIYMA" and "kıyma" are two batches.

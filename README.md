@@ -70,7 +70,8 @@ heading is ignored,** such as `probe 2` or `core temperature`.
 
 In either file, a cell with a line break is refused, in any column or heading, since stray quotes
 such as ditto marks could otherwise join two rows. So a note has to fit on one line. A quoted cell
-may have commas and doubled quotes.
+may have commas and doubled quotes. **A decimal comma in a row that's one cell short loses its
+fraction,** so `41,9` is read as 41 with the note "9".
 
 ## How a batch is judged
 - A stage starts the **first** time the food is down to its starting temperature, and finishes the
@@ -112,13 +113,16 @@ time:
         ...
 
 - A reading at or above `--cooked` is **hot**. A batch that begins below the highest start is
-  **cooking** until its first hot reading. One that's never hot is judged as one cooling.
+  **cooking** until its first hot reading. One that's never hot is judged as one cooling, so a PASS
+  with no `cook` row has had no cook checked.
 - Once a stage has started, the next hot reading is a **reheat**, which begins a new cooling with
   fresh clocks. Only the first `--reheats` count, and the last cooling has to finish every stage.
 - A stage that hadn't reached its target is timed until the reheat. If any had, the heating is timed
   too, from the last reading at or below the lowest target that was reached. So log a reading as
   food comes out of the cooler.
 - A cook or heating that's longer than `--max-heating` is too slow.
+- A reheat beyond `--reheats` isn't timed as heating, and doesn't itself fail a batch.
+- A pot that's reheated and then served is unproven, so end its log before the reheat.
 
 There are two limits to what this can show:
 - **One hot reading is believed.** A probe that touches the pan can end a cook or restart the
@@ -145,7 +149,8 @@ reads:
           2     70      41  2h 58m  4h       in time
 
 Even `2h 1s` reads `2h 1m`, so a time that's over its limit never looks within it. Allowed keeps its
-seconds, and every verdict, Result and exit code is that of the full report.
+seconds, and every verdict, Result and exit code is that of the full report. A gap between stages
+that lie apart shows only in the full report.
 
 ## What's proved, and what's tested
 The judging is proved, for any readings and limits. Reading the files and writing the report's text
