@@ -1,20 +1,6 @@
 // Runs the real main with --brief.
-import server/scenarios { CommandResult, run_command, write_file }
-import ./main
-
-const stages: [u8] = embed "../examples/stages.csv"
-const usual = "log.csv --stages stages.csv --max-gap 1h --zone UTC"
-
-fn with_log(log: Str, scene: fn()) {
-  files = [("stages.csv", stages), ("log.csv", log.bytes)]
-  scenarios.run(main.main, autostart: false, files: files, scene)
-}
-
-fn expect_report(log: Str, more_options: Str, exit_code: Int, report: Str) {
-  with_log(log, () => {
-    expect run_command("{usual} {more_options}") == CommandResult { exit_code, stdout: report }
-  })
-}
+import server/scenarios
+import ./command { in_utc, reported, run }
 
 test "the readings are left out and Took is rounded, but only with --brief" with scenarios {
   log = """
@@ -89,8 +75,8 @@ test "the readings are left out and Took is rounded, but only with --brief" with
     2 batches: 1 passed, 1 failed as too slow, 0 failed as unproven
 
     """
-  expect_report(log, "--brief", 1, brief)
-  expect_report(log, "", 1, full)
+  expect run("{in_utc} --brief", log) == reported(1, brief)
+  expect run(in_utc, log) == reported(1, full)
 }
 
 test "a time between estimated crossings is rounded" with scenarios {
@@ -117,7 +103,7 @@ test "a time between estimated crossings is rounded" with scenarios {
     1 batch: 1 passed, 0 failed as too slow, 0 failed as unproven
 
     """
-  expect_report(log, "--brief", 0, report)
+  expect run("{in_utc} --brief", log) == reported(0, report)
 }
 
 test "an unproven batch keeps its findings, and a logged time is rounded" with scenarios {
@@ -154,7 +140,7 @@ test "an unproven batch keeps its findings, and a logged time is rounded" with s
     3 batches: 0 passed, 0 failed as too slow, 3 failed as unproven
 
     """
-  expect_report(log, "--brief", 1, report)
+  expect run("{in_utc} --brief", log) == reported(1, report)
 }
 
 test "a cook and a reheat are rounded too" with scenarios {
@@ -188,7 +174,8 @@ test "a cook and a reheat are rounded too" with scenarios {
     1 batch: 1 passed, 0 failed as too slow, 0 failed as unproven
 
     """
-  expect_report(log, "--cooked 165 --max-heating 2h --reheats 1 --brief", 0, report)
+  expect run("{in_utc} --cooked 165 --max-heating 2h --reheats 1 --brief", log)
+    == reported(0, report)
 }
 
 test "the limits keep their seconds, and Result goes by the time before it's rounded"
@@ -210,11 +197,9 @@ test "the limits keep their seconds, and Result goes by the time before it's rou
     1 batch: 1 passed, 0 failed as too slow, 0 failed as unproven
 
     """
-  with_log(log, () => {
-    write_file("stages.csv", "start,target,allowed\n135,70,1h30m45s\n")
-    expect run_command("log.csv --stages stages.csv --max-gap 50m30s --zone UTC --brief")
-      == CommandResult { exit_code: 0, stdout: report }
-  })
+  stages = "start,target,allowed\n135,70,1h30m45s\n"
+  expect run("log.csv --stages stages.csv --max-gap 50m30s --zone UTC --brief", log, stages)
+    == reported(0, report)
 }
 
 test "bad input is refused as it is without --brief" with scenarios {
@@ -226,11 +211,9 @@ test "bad input is refused as it is without --brief" with scenarios {
     soup,2027-01-05 16:00,41
 
     """
-  with_log(log, () => {
-    result = run_command("{usual} --brief")
-    expect result.exit_code == 2 and result.stdout == "" and result.stderr.contains("-196.6")
-    expect result == run_command(usual)
-  })
+  result = run("{in_utc} --brief", log)
+  expect result.exit_code == 2 and result.stdout == "" and result.stderr.contains("-196.6")
+  expect result == run(in_utc, log)
 }
 
 // To the nearest minute, each of these would read as if it were just in time.
@@ -267,23 +250,21 @@ test "a time that's barely over its limit still reads as over it" with scenarios
     1 batch: 0 passed, 1 failed as too slow, 0 failed as unproven
 
     """
-  expect_report(log, "--brief --cooked 165 --max-heating 2h --reheats 1", 1, report)
+  expect run("{in_utc} --brief --cooked 165 --max-heating 2h --reheats 1", log)
+    == reported(1, report)
 }
 
 test "the longest time that a log can cover is rounded" with scenarios {
   log = "batch,time,temperature\nsoup,0000-01-01 00:00,135\nsoup,9999-12-31 23:59:59.999999,71\n"
-  with_log(log, () => {
-    result = run_command("{usual} --brief")
-    expect result.exit_code == 1 and result.stdout.contains("  87658200h logged  ")
-  })
+  result = run("{in_utc} --brief", log)
+  expect result.exit_code == 1 and result.stdout.contains("  87658200h logged  ")
 }
 
 test "--brief takes no value, and may come first or twice" with scenarios {
-  with_log("batch,time,temperature\nsoup,2027-01-05 14:00,135\nsoup,2027-01-05 15:00,41\n", () => {
-    expect run_command("--brief {usual}") == run_command("{usual} --brief")
-    expect run_command("{usual} --brief --brief") == run_command("{usual} --brief")
+  log = "batch,time,temperature\nsoup,2027-01-05 14:00,135\nsoup,2027-01-05 15:00,41\n"
+  expect run("--brief {in_utc}", log) == run("{in_utc} --brief", log)
+  expect run("{in_utc} --brief --brief", log) == run("{in_utc} --brief", log)
 
-    result = run_command("{usual} {each("--brief yes", "--brief=yes")}")
-    expect result.exit_code == 2 and result.stdout == ""
-  })
+  result = run("{in_utc} {each("--brief yes", "--brief=yes")}", log)
+  expect result.exit_code == 2 and result.stdout == ""
 }

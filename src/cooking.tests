@@ -1,24 +1,12 @@
 // Runs the real main on logs that begin on the stove, or that are reheated.
-import server/scenarios { CommandResult, run_command, write_file }
-import ./main
+import server/scenarios
+import ./command { in_utc, refused, reported, run }
 
-const stages: [u8] = embed "../examples/stages.csv"
-const usual = "log.csv --stages stages.csv --max-gap 1h --zone UTC"
+const with_cooking = "{in_utc} --cooked 165 --max-heating 2h"
+const lowest_first = "start,target,allowed\n70,41,4h\n135,70,2h\n"
 
 const cooled = "batch,time,temperature\n"
   + "soup,2027-01-05 14:00,135\nsoup,2027-01-05 15:00,70\nsoup,2027-01-05 16:00,41\n"
-
-fn with_log(log: Str, scene: fn()) {
-  files = [("stages.csv", stages), ("log.csv", log.bytes)]
-  scenarios.run(main.main, autostart: false, files: files, scene)
-}
-
-fn expect_report(log: Str, more_options: Str, exit_code: Int, report: Str) {
-  with_log(log, () => {
-    expect run_command("{usual} --cooked 165 --max-heating 2h {more_options}")
-      == CommandResult { exit_code, stdout: report }
-  })
-}
 
 test "an option that's missing is named" with scenarios {
   (options, message) = each(
@@ -28,10 +16,7 @@ test "an option that's missing is named" with scenarios {
     ("--max-heating 2h --reheats 1", "--max-heating needs --cooked"),
     ("--reheats {each(0, 1)}", "--reheats needs --cooked and --max-heating"),
   )
-  with_log(cooled, () => {
-    expect run_command("{usual} {options}")
-      == CommandResult { exit_code: 2, stderr: "cooling-audit: {message}\n" }
-  })
+  expect run("{in_utc} {options}", cooled) == refused(message)
 }
 
 test "an option that's wrong is named" with scenarios {
@@ -40,19 +25,14 @@ test "an option that's wrong is named" with scenarios {
     ("--cooked 165", "--max-heating", each("0s", "-1h", "2", "2h --max-heating 2h")),
     ("--cooked 165 --max-heating 2h", "--reheats", each("-1", "10", "1.5", "", "1 --reheats 1")),
   )
-  with_log(cooled, () => {
-    result = run_command("{usual} {others} {wrong} {value}")
-    expect result.exit_code == 2 and result.stdout == "" and result.stderr.contains(wrong)
-  })
+  result = run("{in_utc} {others} {wrong} {value}", cooled)
+  expect result.exit_code == 2 and result.stdout == "" and result.stderr.contains(wrong)
 }
 
 test "--cooked has to be above the highest start, wherever that's listed" with scenarios {
-  with_log(cooled, () => {
-    write_file("stages.csv", "start,target,allowed\n70,41,4h\n135,70,2h\n")
-    expect run_command("{usual} --cooked 135.000001 --max-heating 1s").exit_code == 0
-    expect run_command("{usual} --cooked 135 --max-heating 1s").stderr
-      == "cooling-audit: --cooked has to be above every stage's start, and one starts at 135\n"
-  })
+  expect run("{in_utc} --cooked 135.000001 --max-heating 1s", cooled, lowest_first).exit_code == 0
+  expect run("{in_utc} --cooked 135 --max-heating 1s", cooled, lowest_first)
+    == refused("--cooked has to be above every stage's start, and one starts at 135")
 }
 
 test "a cook is timed to its first hot reading, and a batch that's never hot has none"
@@ -141,7 +121,7 @@ test "a cook is timed to its first hot reading, and a batch that's never hot has
     3 batches: 1 passed, 1 failed as too slow, 1 failed as unproven
 
     """
-  expect_report(log, "", 1, report)
+  expect run(with_cooking, log) == reported(1, report)
 }
 
 test "a slow pot that's reheated in time passes" with scenarios {
@@ -183,7 +163,7 @@ test "a slow pot that's reheated in time passes" with scenarios {
     1 batch: 1 passed, 0 failed as too slow, 0 failed as unproven
 
     """
-  expect_report(log, "--reheats 1", 0, report)
+  expect run("{with_cooking} --reheats 1", log) == reported(0, report)
 }
 
 test "a reheat that's late, or whose readings disagree, saves nothing" with scenarios {
@@ -250,7 +230,7 @@ test "a reheat that's late, or whose readings disagree, saves nothing" with scen
     2 batches: 0 passed, 2 failed as too slow, 0 failed as unproven
 
     """
-  expect_report(log, "--reheats 1", 1, report)
+  expect run("{with_cooking} --reheats 1", log) == reported(1, report)
 }
 
 test "a reheat past the last that counts restarts nothing" with scenarios {
@@ -296,7 +276,7 @@ test "a reheat past the last that counts restarts nothing" with scenarios {
     1 batch: 0 passed, 1 failed as too slow, 0 failed as unproven
 
     """
-  expect_report(log, "--reheats 1", 1, report)
+  expect run("{with_cooking} --reheats 1", log) == reported(1, report)
 }
 
 test "heating from cold storage is timed from the last cold reading" with scenarios {
@@ -384,7 +364,7 @@ test "heating from cold storage is timed from the last cold reading" with scenar
     2 batches: 1 passed, 1 failed as too slow, 0 failed as unproven
 
     """
-  expect_report(log, "--reheats 1", 1, report)
+  expect run("{with_cooking} --reheats 1", log) == reported(1, report)
 }
 
 test "a reheat excuses neither a gap before it nor an unfinished last cooling" with scenarios {
@@ -477,7 +457,7 @@ test "a reheat excuses neither a gap before it nor an unfinished last cooling" w
     3 batches: 1 passed, 0 failed as too slow, 2 failed as unproven
 
     """
-  expect_report(log, "--reheats 2", 1, report)
+  expect run("{with_cooking} --reheats 2", log) == reported(1, report)
 }
 
 test "an earlier stage keeps its number, and says if the log misses its start" with scenarios {
@@ -489,12 +469,9 @@ test "an earlier stage keeps its number, and says if the log misses its start" w
     soup,2027-01-05 14:30,180
 
     """
-  with_log(log, () => {
-    write_file("stages.csv", "start,target,allowed\n70,41,4h\n135,70,2h\n")
-    report = run_command("{usual} --cooked 165 --max-heating 2h --reheats 1").stdout
-    expect report.contains(
-      "Result\n      2    135      70  30m logged  2h       log begins below 135\n"
-    )
-    expect report.contains("180  reheated\n") and report.contains("170  same time as line 5\n")
-  })
+  report = run("{with_cooking} --reheats 1", log, lowest_first).stdout
+  expect report.contains(
+    "Result\n      2    135      70  30m logged  2h       log begins below 135\n"
+  )
+  expect report.contains("180  reheated\n") and report.contains("170  same time as line 5\n")
 }

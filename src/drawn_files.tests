@@ -1,7 +1,9 @@
 // Writes drawn limits and logs as files, and says what the command should print for them. That's
 // worked out from the model and the drawn values, with none of the program's reading or wording.
 import random { Rng }
+import server/scenarios { CommandResult }
 import ./audit { Limits, Stage, Verdict }
+import ./command
 import ./curve { Reading }
 import ./drawn { draw_cooking_limits, draw_limits, draw_pot, draw_readings }
 import ./heating { Cooking }
@@ -17,6 +19,10 @@ pub data Case {
   rows: List<Row>,
   report: Text,
   exit_code: Int,
+}
+
+pub fn Case.run(self, more_options: Str = "") -> CommandResult {
+  command.run("{@arguments} {more_options}", @log_csv, @stages_csv)
 }
 
 // A row of the log, whose time is written `offset` ahead of UTC.

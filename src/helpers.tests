@@ -20,3 +20,5 @@ pub fn kitchen(reheats: Reheats = 0) -> Limits {
     cooking: Cooking { cooked: 165, max_heating: 2h, reheats },
   }
 }
+
+pub fn log_of(rows: [Str]) -> Text { "batch,time,temperature\n{rows.join("\n")}\n" }

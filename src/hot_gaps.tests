@@ -1,11 +1,8 @@
 // Runs the real main on logs that have no reading for a while, above the highest start.
 import random
-import server/scenarios { CommandResult, run_command, write_file }
+import server/scenarios { CommandResult }
+import ./command { in_utc, refused, reported, run }
 import ./drawn_files { Row, draw_case, number, seconds }
-import ./main
-
-const stages: [u8] = embed "../examples/stages.csv"
-const usual = "log.csv --stages stages.csv --max-gap 1h --zone UTC"
 
 // The first day's logger stopped while its pot was hot.
 const two_pots = """
@@ -19,24 +16,21 @@ const two_pots = """
 
   """
 
-fn with_log(log: Str, scene: fn()) {
-  files = [("stages.csv", stages), ("log.csv", log.bytes)]
-  scenarios.run(main.main, autostart: false, files: files, scene)
-}
-
-fn refused(batch: Str, width: Str, start: Str, lines: (Int, Int), limit: Str) -> CommandResult {
-  CommandResult {
-    exit_code: 2,
-    stderr: "cooling-audit: log.csv, line {lines.1}: \"{batch}\" has no reading for {width} "
-      + "while above {start}, from line {lines.0} to line {lines.1}: "
-      + "that's longer than --max-hot-gap, which is {limit}\n",
-  }
+fn refused_for_hot_gap(
+  batch: Str,
+  width: Str,
+  start: Str,
+  lines: (Int, Int),
+  limit: Str,
+) -> CommandResult {
+  refused(
+    "log.csv, line {lines.1}: \"{batch}\" has no reading for {width} while above {start}, "
+      + "from line {lines.0} to line {lines.1}: that's longer than --max-hot-gap, which is {limit}"
+  )
 }
 
 test "a pot that was never logged cooling doesn't pass when its name is reused" with scenarios {
-  with_log(two_pots, () => {
-    expect run_command(usual) == refused("rice", "23h 30m", "135", (3, 4), "4h")
-  })
+  expect run(in_utc, two_pots) == refused_for_hot_gap("rice", "23h 30m", "135", (3, 4), "4h")
 }
 
 test "a longer --max-hot-gap accepts the log, and isn't in the report" with scenarios {
@@ -51,10 +45,7 @@ test "a longer --max-hot-gap accepts the log, and isn't in the report" with scen
     1 batch: 1 passed, 0 failed as too slow, 0 failed as unproven
 
     """
-  with_log(two_pots, () => {
-    expect run_command("{usual} --max-hot-gap 23h30m --hottest 170 --brief")
-      == CommandResult { exit_code: 0, stdout: report }
-  })
+  expect run("{in_utc} --max-hot-gap 23h30m --hottest 170 --brief", two_pots) == reported(0, report)
 }
 
 test "a gap is accepted at exactly 4h, in cold storage, or beside a reading at the start"
@@ -91,9 +82,7 @@ test "a gap is accepted at exactly 4h, in cold storage, or beside a reading at t
     2 batches: 1 passed, 0 failed as too slow, 1 failed as unproven
 
     """
-  with_log(log, () => {
-    expect run_command("{usual} --brief") == CommandResult { exit_code: 1, stdout: report }
-  })
+  expect run("{in_utc} --brief", log) == reported(1, report)
 }
 
 // The gap is in a cook, or after the food has cooled, or after a reheat.
@@ -107,19 +96,15 @@ test "a hot gap is refused anywhere in a batch, whatever the other limits are" w
 
     """
   options = each("", "--cooked 165 --max-heating 9h --reheats 1")
-  with_log(log, () => {
-    expect run_command("log.csv --stages stages.csv --max-gap 48h --zone UTC {options}")
-      == refused("stew", "4h 0.000001s", "135", (4, 5), "4h")
-  })
+  expect run("log.csv --stages stages.csv --max-gap 48h --zone UTC {options}", log)
+    == refused_for_hot_gap("stew", "4h 0.000001s", "135", (4, 5), "4h")
 }
 
 test "--max-hot-gap has to be one time above zero" with scenarios {
   value = each("", "0s", "-1h", "24", "long", "24h --max-hot-gap 24h")
-  with_log(two_pots, () => {
-    result = run_command("{usual} --max-hot-gap {value}")
-    expect result.exit_code == 2 and result.stdout == ""
-    expect result.stderr.contains("--max-hot-gap") and not result.stderr.contains("log.csv")
-  })
+  result = run("{in_utc} --max-hot-gap {value}", two_pots)
+  expect result.exit_code == 2 and result.stdout == ""
+  expect result.stderr.contains("--max-hot-gap") and not result.stderr.contains("log.csv")
 }
 
 // Each pair has the first rows at two neighboring times of a batch, where every reading is above
@@ -154,14 +139,12 @@ fn try_drawn_limit(seed: u64, is_cooked: Bool) -> Bool {
   limit = max(near + rng.between(-1, 1) * 1us, 1us)
   too_wide = pairs.first_where(pair => width(pair) > limit)
 
-  write_file("stages.csv", drawn.stages_csv)
-  write_file("log.csv", drawn.log_csv)
-  expect run_command("{drawn.arguments} --max-hot-gap {seconds(limit)}")
+  expect drawn.run("--max-hot-gap {seconds(limit)}")
     == if too_wide is some(pair) {
       lines = (pair.0.line, pair.1.line)
-      refused(pair.0.batch, seconds(width(pair)), number(start), lines, seconds(limit))
+      refused_for_hot_gap(pair.0.batch, seconds(width(pair)), number(start), lines, seconds(limit))
     } else {
-      run_command(drawn.arguments)
+      drawn.run()
     }
 
   too_wide is not none
@@ -171,13 +154,11 @@ fn width(pair: (Row, Row)) -> Duration { pair.1.reading.time - pair.0.reading.ti
 
 test "a log is refused just when a hot gap is too wide" (seed: u64, is_cooked: Bool)
     with scenarios {
-  with_log("", () => { _ = try_drawn_limit(seed, is_cooked) })
+  _ = try_drawn_limit(seed, is_cooked)
 }
 
 test "some drawn logs are refused for a hot gap, and some aren't" with scenarios {
   is_cooked = each(false, true)
-  with_log("", () => {
-    outcomes = List.filled_by(30, seed => try_drawn_limit(u64(seed), is_cooked))
-    expect outcomes.has(true) and outcomes.has(false)
-  })
+  outcomes = List.filled_by(30, seed => try_drawn_limit(u64(seed), is_cooked))
+  expect outcomes.has(true) and outcomes.has(false)
 }

@@ -1,26 +1,13 @@
 // These tests run the real main on a simulated machine.
 import random
-import server/scenarios { CommandResult, run_command, start_command, write_file }
+import server/scenarios { start_command }
+import ./command {
+  example_log, example_stages, in_chicago, in_utc, refused, reported, run, with_files,
+}
 import ./drawn_files { draw_case, number }
+import ./helpers { log_of }
 
-const stages: [u8] = embed "../examples/stages.csv"
-const example_log: [u8] = embed "../examples/log.csv"
 const example_report: [u8] = embed "../examples/report.txt"
-const usual = "log.csv --stages stages.csv --max-gap 1h --zone America/Chicago"
-
-fn with_tool(scene: fn()) {
-  files = [("stages.csv", stages), ("log.csv", example_log)]
-  scenarios.run(main, autostart: false, files: files, scene)
-}
-
-fn run_on(rows: [Str], more_options: Str = "") -> CommandResult {
-  write_file("log.csv", "batch,time,temperature\n{rows.join("\n")}\n")
-  run_command("{usual} {more_options}")
-}
-
-fn refused(message: Str) -> CommandResult {
-  CommandResult { exit_code: 2, stderr: "cooling-audit: {message}\n" }
-}
 
 fn too_cold(line: Int, reading: Str, coldest: Str) -> Text {
   "log.csv, line {line}: \"{reading}\" isn't a possible temperature: "
@@ -43,29 +30,21 @@ fn second_probe(line: Int, heading: Str) -> Text {
 }
 
 test "the example prints its report, and exits with 1 for its failures" with scenarios {
-  with_tool(() => {
-    expect run_command(usual) == CommandResult { exit_code: 1, stdout: example_report.utf8_lossy() }
-  })
+  expect run(in_chicago, example_log) == reported(1, example_report.utf8_lossy())
 }
 
 test "a log in which every batch passes exits with 0" with scenarios {
-  with_tool(() => {
-    result = run_on(["soup,2027-01-05 14:00,135", "soup,2027-01-05 15:00,41"])
-    expect result.exit_code == 0
-    expect result.stdout.contains("Batch soup: PASS\n")
-    expect result.stdout.ends_with(
-      "1 batch: 1 passed, 0 failed as too slow, 0 failed as unproven\n"
-    )
-  })
+  result = run(in_chicago, log_of(["soup,2027-01-05 14:00,135", "soup,2027-01-05 15:00,41"]))
+  expect result.exit_code == 0
+  expect result.stdout.contains("Batch soup: PASS\n")
+  expect result.stdout.ends_with("1 batch: 1 passed, 0 failed as too slow, 0 failed as unproven\n")
 }
 
 // Runs the command on drawn files, and compares all that it prints, apart from the padding.
 fn compare_drawn_files(seed: u64, is_cooked: Bool = false, is_brief: Bool = false) -> Int {
   var rng = random.new(seed)
   drawn = draw_case(edit rng, is_cooked, is_brief)
-  write_file("stages.csv", drawn.stages_csv)
-  write_file("log.csv", drawn.log_csv)
-  result = run_command(drawn.arguments)
+  result = drawn.run()
   expect result.stderr == ""
   expect result.stdout.lines().map(line => "{line.words().list().join(" ")}\n").join("")
     == drawn.report
@@ -74,66 +53,55 @@ fn compare_drawn_files(seed: u64, is_cooked: Bool = false, is_brief: Bool = fals
 }
 
 test "any drawn files get the model's report and exit code" (seed: u64) with scenarios {
-  with_tool(() => { _ = compare_drawn_files(seed) })
+  _ = compare_drawn_files(seed)
 }
 
 test "any drawn pots get the model's report and exit code" (seed: u64) with scenarios {
-  with_tool(() => { _ = compare_drawn_files(seed, is_cooked: true) })
+  _ = compare_drawn_files(seed, is_cooked: true)
 }
 
 test "any drawn files or pots get the model's brief report and exit code" (
   seed: u64,
   is_cooked: Bool,
 ) with scenarios {
-  with_tool(() => { _ = compare_drawn_files(seed, is_cooked, is_brief: true) })
+  _ = compare_drawn_files(seed, is_cooked, is_brief: true)
 }
 
 test "some drawn files pass as a whole, and some fail" with scenarios {
-  with_tool(() => {
-    var exit_codes = List<Int>()
-    for seed in 0..100 { exit_codes.push(compare_drawn_files(u64(seed))) }
-    expect exit_codes.has(0) and exit_codes.has(1)
-  })
+  var exit_codes = List<Int>()
+  for seed in 0..100 { exit_codes.push(compare_drawn_files(u64(seed))) }
+  expect exit_codes.has(0) and exit_codes.has(1)
 }
 
 test "the hour that's gained when the clocks go back counts" with scenarios {
-  with_tool(() => {
-    result = run_on(["soup,2026-11-01 00:59,135", "soup,2026-11-01 02:00,41"])
-    expect result.exit_code == 1
+  result = run(in_chicago, log_of(["soup,2026-11-01 00:59,135", "soup,2026-11-01 02:00,41"]))
+  expect result.exit_code == 1
 
-    // The readings are 121 minutes apart, and the first stage is 65 of their 94 degrees.
-    expect result.stdout.contains("70  1h 23m 41s  2h       gap too wide\n")
-  })
+  // The readings are 121 minutes apart, and the first stage is 65 of their 94 degrees.
+  expect result.stdout.contains("70  1h 23m 41s  2h       gap too wide\n")
 }
 
 // In New York these readings are 2h 45m apart, but EST's clocks never go back.
 test "a zone's abbreviation can't hide the hour that's gained" with scenarios {
-  with_tool(() => {
-    write_file(
-      "log.csv",
-      "batch,time,temperature\nsoup,2026-11-01 00:30,135\nsoup,2026-11-01 02:15,41\n",
-    )
-    expect run_command("log.csv --stages stages.csv --max-gap 2h --zone EST") == refused(
-      "places that use EST change their clocks differently, "
-        + "so give --zone a place, such as America/Chicago, or UTC"
-    )
-  })
+  log = "batch,time,temperature\nsoup,2026-11-01 00:30,135\nsoup,2026-11-01 02:15,41\n"
+  expect run("log.csv --stages stages.csv --max-gap 2h --zone EST", log) == refused(
+    "places that use EST change their clocks differently, "
+      + "so give --zone a place, such as America/Chicago, or UTC"
+  )
 }
 
 // From either 07:00 or 07:30, the first stage is too slow.
 test "a range of times isn't read as a UTC offset" with scenarios {
-  with_tool(() => {
-    expect run_on([
-      "rice,2027-01-05 07:00-07:30,135",
-      "rice,2027-01-05 08:45,100",
-      "rice,2027-01-05 09:45,70",
-      "rice,2027-01-05 10:45,40",
-    ])
-      == refused(
-        `log.csv, line 2: "2027-01-05 07:00-07:30" has a UTC offset that --zone didn't have then: `
-          + "if it's a range, give one time"
-      )
-  })
+  log = log_of([
+    "rice,2027-01-05 07:00-07:30,135",
+    "rice,2027-01-05 08:45,100",
+    "rice,2027-01-05 09:45,70",
+    "rice,2027-01-05 10:45,40",
+  ])
+  expect run(in_chicago, log) == refused(
+    `log.csv, line 2: "2027-01-05 07:00-07:30" has a UTC offset that --zone didn't have then: `
+      + "if it's a range, give one time"
+  )
 }
 
 // Whoever gives the abbreviation on their own clock has to get their own clock's changes.
@@ -160,79 +128,65 @@ test "every place is accepted as a zone, and so is UTC" {
 }
 
 test "a stage says which end of it the log misses" with scenarios {
-  with_tool(() => {
-    result = run_on(["soup,2027-01-05 14:00,120", "soup,2027-01-05 14:30,90"])
-    expect result.exit_code == 1
-    expect result.stdout.contains("30m logged  2h       log begins below 135, log ends above 70\n")
-    expect result.stdout.contains("0s logged   4h       log never gets down to 70\n")
-  })
+  result = run(in_chicago, log_of(["soup,2027-01-05 14:00,120", "soup,2027-01-05 14:30,90"]))
+  expect result.exit_code == 1
+  expect result.stdout.contains("30m logged  2h       log begins below 135, log ends above 70\n")
+  expect result.stdout.contains("0s logged   4h       log never gets down to 70\n")
 }
 
 test "a batch's name can't forge a line of the report" with scenarios {
-  with_tool(() => {
-    expect run_on(["\"a: PASS\n\u{1b}[8m\",2027-01-05 14:00,120"])
-      == refused("log.csv, line 2: a cell has a line break or a stray quote")
-    expect run_on(["a: PASS\u{b}\u{1b}[8m,2027-01-05 14:00,120"]).stdout
-      .contains("Batch a: PASS\u{fffd}\u{fffd}[8m: FAIL (unproven)\n")
-  })
+  expect run(in_chicago, log_of(["\"a: PASS\n\u{1b}[8m\",2027-01-05 14:00,120"]))
+    == refused("log.csv, line 2: a cell has a line break or a stray quote")
+  expect run(in_chicago, log_of(["a: PASS\u{b}\u{1b}[8m,2027-01-05 14:00,120"])).stdout
+    .contains("Batch a: PASS\u{fffd}\u{fffd}[8m: FAIL (unproven)\n")
 }
 
 test "bad input is refused before anything is reported" with scenarios {
-  with_tool(() => {
-    expect run_on(["soup,2027-01-05 14:00,135", "soup,2027-01-05 15:00,-999"])
-      == refused(too_cold(3, "-999", "-100"))
-    expect run_on(["soup,2027-01-05 14:00,1000001"]) == refused(too_hot(2, "1000001", "500"))
-    expect run_on([]) == refused("log.csv: there are no readings")
-    expect run_command("log.csv --stages log.csv --max-gap 1h")
-      == refused("log.csv: the first row has no heading called start")
-    expect run_command("lost.csv --stages stages.csv --max-gap 1h")
-      == refused("lost.csv: no such file or folder")
-    expect run_command("log.csv --stages stages.csv --max-gap 1h --zone Mars")
-      == refused("--zone isn't the name of a time zone, such as America/Chicago or UTC")
-  })
+  expect run(in_chicago, log_of(["soup,2027-01-05 14:00,135", "soup,2027-01-05 15:00,-999"]))
+    == refused(too_cold(3, "-999", "-100"))
+  expect run(in_chicago, log_of(["soup,2027-01-05 14:00,1000001"]))
+    == refused(too_hot(2, "1000001", "500"))
+  expect run(in_chicago, log_of([])) == refused("log.csv: there are no readings")
+  expect run("log.csv --stages log.csv --max-gap 1h", log_of([]))
+    == refused("log.csv: the first row has no heading called start")
+  expect run("lost.csv --stages stages.csv --max-gap 1h", log_of([]))
+    == refused("lost.csv: no such file or folder")
+  expect run("log.csv --stages stages.csv --max-gap 1h --zone Mars", log_of([]))
+    == refused("--zone isn't the name of a time zone, such as America/Chicago or UTC")
 }
 
 // A logger writes this when its probe is unplugged.
 test "a failed probe doesn't count as cold food" with scenarios {
-  with_tool(() => {
-    expect run_on([
-      "soup,2027-01-05 14:00,140",
-      "soup,2027-01-05 15:00,110",
-      "soup,2027-01-05 16:00,-196.6",
-    ]) == refused(too_cold(4, "-196.6", "-100"))
-  })
+  log = log_of([
+    "soup,2027-01-05 14:00,140",
+    "soup,2027-01-05 15:00,110",
+    "soup,2027-01-05 16:00,-196.6",
+  ])
+  expect run(in_chicago, log) == refused(too_cold(4, "-196.6", "-100"))
 }
 
 test "a last line that was cut short is refused if it's below --coldest" with scenarios {
-  with_tool(() => {
-    write_file(
-      "log.csv",
-      "batch,time,temperature\n"
-        + "soup,2027-01-05 14:00,140\nsoup,2027-01-05 15:00,100\nsoup,2027-01-05 16:00,7",
-    )
-    expect run_command("{usual} --coldest 25") == refused(too_cold(4, "7", "25"))
-  })
+  log = "batch,time,temperature\n"
+    + "soup,2027-01-05 14:00,140\nsoup,2027-01-05 15:00,100\nsoup,2027-01-05 16:00,7"
+  expect run("{in_chicago} --coldest 25", log) == refused(too_cold(4, "7", "25"))
 }
 
 test "a reading exactly at --coldest is believed, and that's -100 if left out" with scenarios {
   (option, coldest) = each(("", "-100"), ("--coldest -10", "-10"), ("--coldest=-0.5", "-0.5"))
   cooled = ["soup,2027-01-05 14:00,140", "soup,2027-01-05 15:00,65", "soup,2027-01-05 16:00,35"]
   below = if coldest.has('.') { "{coldest}00001" } else { "{coldest}.000001" }
-  with_tool(() => {
-    expect run_on(cooled + ["soup,2027-01-05 20:00,{coldest}"], option).exit_code == 0
-    expect run_on(cooled + ["soup,2027-01-05 20:00,{below}"], option)
-      == refused(too_cold(5, below, coldest))
-  })
+  arguments = "{in_chicago} {option}"
+  expect run(arguments, log_of(cooled + ["soup,2027-01-05 20:00,{coldest}"])).exit_code == 0
+  expect run(arguments, log_of(cooled + ["soup,2027-01-05 20:00,{below}"]))
+    == refused(too_cold(5, below, coldest))
 }
 
 test "--coldest and --hottest each have to be one temperature" with scenarios {
   option = each("--coldest", "--hottest")
   value = each("", "cold", "25F", "NaN", "25.0000001", "-459.670001", "1000001", "1 {option} 2")
-  with_tool(() => {
-    result = run_command("{usual} {option} {value}")
-    expect result.exit_code == 2 and result.stdout == ""
-    expect result.stderr.contains(option) and not result.stderr.contains("log.csv")
-  })
+  result = run("{in_chicago} {option} {value}", example_log)
+  expect result.exit_code == 2 and result.stdout == ""
+  expect result.stderr.contains(option) and not result.stderr.contains("log.csv")
 }
 
 // The limit is at one of the readings or the least step away, and often above a stage's target.
@@ -242,16 +196,12 @@ test "a log is refused just when a reading is below --coldest" (seed: u64) with 
   in_order = drawn.rows.map(row => row.reading.temperature.units).sorted()
   coldest =
     in_order[if rng.chance(0.7) { 0 } else { rng.below(in_order.size) }] + rng.between(-1, 1)
-  with_tool(() => {
-    write_file("stages.csv", drawn.stages_csv)
-    write_file("log.csv", drawn.log_csv)
-    expect run_command("{drawn.arguments} --coldest {number(coldest)}")
-      == if drawn.rows.first_where(row => row.reading.temperature.units < coldest) is some(row) {
-        refused(too_cold(row.line, number(row.reading.temperature.units), number(coldest)))
-      } else {
-        run_command(drawn.arguments)
-      }
-  })
+  expect drawn.run("--coldest {number(coldest)}")
+    == if drawn.rows.first_where(row => row.reading.temperature.units < coldest) is some(row) {
+      refused(too_cold(row.line, number(row.reading.temperature.units), number(coldest)))
+    } else {
+      drawn.run()
+    }
 }
 
 test "a failed probe doesn't count as a reheat" with scenarios {
@@ -265,10 +215,8 @@ test "a failed probe doesn't count as a reheat" with scenarios {
     "stew,2027-01-05 11:50,70",
     "stew,2027-01-05 12:50,40",
   ]
-  with_tool(() => {
-    expect run_on(rows, "--cooked 165 --max-heating 2h --reheats 1")
-      == refused(too_hot(5, "999.9", "500"))
-  })
+  expect run("{in_chicago} --cooked 165 --max-heating 2h --reheats 1", log_of(rows))
+    == refused(too_hot(5, "999.9", "500"))
 }
 
 test "a reading exactly at --hottest is believed, and that's 500 if left out" with scenarios {
@@ -278,20 +226,17 @@ test "a reading exactly at --hottest is believed, and that's 500 if left out" wi
     ("--hottest=1000000", "1000000", "1000000.000001"),
   )
   cooled = ["stock,2027-01-05 15:00,70", "stock,2027-01-05 16:00,41"]
-  with_tool(() => {
-    expect run_on(cooled + ["stock,2027-01-05 14:00,{hottest}"], option).exit_code == 0
-    expect run_on(cooled + ["stock,2027-01-05 14:00,{above}"], option)
-      == refused(too_hot(4, above, hottest))
-  })
+  arguments = "{in_chicago} {option}"
+  expect run(arguments, log_of(cooled + ["stock,2027-01-05 14:00,{hottest}"])).exit_code == 0
+  expect run(arguments, log_of(cooled + ["stock,2027-01-05 14:00,{above}"]))
+    == refused(too_hot(4, above, hottest))
 }
 
 test "a stage's start and --cooked may be above --hottest" with scenarios {
   rows = ["soup,2027-01-05 14:00,120", "soup,2027-01-05 15:00,41"]
   cooking = "--cooked 165 --max-heating 2h"
-  with_tool(() => {
-    result = run_on(rows, "{cooking} --hottest 120")
-    expect result.exit_code == 1 and result == run_on(rows, cooking)
-  })
+  result = run("{in_chicago} {cooking} --hottest 120", log_of(rows))
+  expect result.exit_code == 1 and result == run("{in_chicago} {cooking}", log_of(rows))
 }
 
 // The limit is at one of the readings or the least step away, and may be below a start or --cooked.
@@ -302,30 +247,25 @@ test "a log is refused just when a reading is above --hottest" (seed: u64, is_co
   in_order = drawn.rows.map(row => row.reading.temperature.units).sorted().reversed()
   hottest =
     in_order[if rng.chance(0.7) { 0 } else { rng.below(in_order.size) }] + rng.between(-1, 1)
-  with_tool(() => {
-    write_file("stages.csv", drawn.stages_csv)
-    write_file("log.csv", drawn.log_csv)
-    expect run_command("{drawn.arguments} --hottest {number(hottest)}")
-      == if drawn.rows.first_where(row => row.reading.temperature.units > hottest) is some(row) {
-        refused(too_hot(row.line, number(row.reading.temperature.units), number(hottest)))
-      } else {
-        run_command(drawn.arguments)
-      }
-  })
+  expect drawn.run("--hottest {number(hottest)}")
+    == if drawn.rows.first_where(row => row.reading.temperature.units > hottest) is some(row) {
+      refused(too_hot(row.line, number(row.reading.temperature.units), number(hottest)))
+    } else {
+      drawn.run()
+    }
 }
 
 test "a warm reading isn't lost under a look-alike name" with scenarios {
   (name, other) =
     each(("soup", "Soup"), ("Pot 1", "pot1"), ("purée", "PURÉE"), ("purée 1", "PURE\u{301}E1"))
-  with_tool(() => {
-    expect run_on([
-      "{name},2027-01-05 14:00,140",
-      "{name},2027-01-05 15:00,68",
-      "{name},2027-01-05 16:00,50",
-      "{other},2027-01-05 16:30,90",
-      "{name},2027-01-05 17:00,40",
-    ]) == refused(look_alike(5, other, 2, name))
-  })
+  log = log_of([
+    "{name},2027-01-05 14:00,140",
+    "{name},2027-01-05 15:00,68",
+    "{name},2027-01-05 16:00,50",
+    "{other},2027-01-05 16:30,90",
+    "{name},2027-01-05 17:00,40",
+  ])
+  expect run(in_chicago, log) == refused(look_alike(5, other, 2, name))
 }
 
 test "a second probe's warm readings aren't passed over" with scenarios {
@@ -336,10 +276,7 @@ test "a second probe's warm readings aren't passed over" with scenarios {
     soup,2027-01-05 16:00,40,100
 
     """
-  with_tool(() => {
-    write_file("log.csv", log)
-    expect run_command(usual) == refused(second_probe(1, "Temperature 2"))
-  })
+  expect run(in_chicago, log) == refused(second_probe(1, "Temperature 2"))
 }
 
 test "honest notes, spaces around a name and names that differ by an accent are accepted"
@@ -380,11 +317,7 @@ test "honest notes, spaces around a name and names that differ by an accent are 
     2 batches: 1 passed, 0 failed as too slow, 1 failed as unproven
 
     """
-  with_tool(() => {
-    write_file("log.csv", log)
-    expect run_command("log.csv --stages stages.csv --max-gap 1h --zone UTC")
-      == CommandResult { exit_code: 1, stdout: report }
-  })
+  expect run(in_utc, log) == reported(1, report)
 }
 
 test "empty rows above the headings are passed over in both files, and their lines count"
@@ -423,11 +356,8 @@ test "empty rows above the headings are passed over in both files, and their lin
     1 batch: 1 passed, 0 failed as too slow, 0 failed as unproven
 
     """
-  with_tool(() => {
-    write_file("stages.csv", concat([",,\n", stages]))
-    write_file("log.csv", log)
-    expect run_command(usual) == CommandResult { exit_code: 0, stdout: report }
-  })
+  stages = concat([",,\n", example_stages])
+  expect run(in_chicago, log, stages) == reported(0, report)
 }
 
 test "stray quotes that join two rows are refused where the first begins" with scenarios {
@@ -443,31 +373,25 @@ test "stray quotes that join two rows are refused where the first begins" with s
     soup,,2027-01-05 16:00,40
 
     """
-  with_tool(() => {
-    write_file("log.csv", log)
-    expect run_command(usual)
-      == refused("log.csv, line 6: a cell has a line break or a stray quote")
-  })
+  expect run(in_chicago, log)
+    == refused("log.csv, line 6: a cell has a line break or a stray quote")
 }
 
 test "the user has to supply each limit, once" with scenarios {
-  with_tool(() => {
-    result = run_command(
-      "log.csv --zone UTC " + each(
-        "--max-gap 1h",
-        "--stages stages.csv",
-        "--stages stages.csv --max-gap 30",
-        "--stages stages.csv --max-gap 0s",
-        "--stages stages.csv --max-gap 30m --max-gap 1h",
-      )
-    )
-    expect result.exit_code == 2 and result.stdout == ""
-  })
+  options = each(
+    "--max-gap 1h",
+    "--stages stages.csv",
+    "--stages stages.csv --max-gap 30",
+    "--stages stages.csv --max-gap 0s",
+    "--stages stages.csv --max-gap 30m --max-gap 1h",
+  )
+  result = run("log.csv --zone UTC {options}", example_log)
+  expect result.exit_code == 2 and result.stdout == ""
 }
 
 test "a reader that goes away ends the tool with 141" with scenarios {
-  with_tool(() => {
-    process = start_command(usual)
+  with_files(example_log, example_stages, () => {
+    process = start_command(in_chicago)
     process.close_output()
     expect process.wait_for_exit(1m) == 141
   })
@@ -476,36 +400,27 @@ test "a reader that goes away ends the tool with 141" with scenarios {
 // Changes one byte of the example's log or stages, or cuts the file short there.
 test "damaged input gets a whole report or a refusal" (in_log: Bool, position: u16, new_byte: u8?)
     with scenarios {
-  var damaged = copy if in_log { example_log } else { stages }
+  var damaged = copy if in_log { example_log } else { example_stages }
   index = Int(position) % damaged.size
   if new_byte is some(byte) { damaged[index] = byte } else { damaged.truncate(index) }
-  with_tool(() => {
-    write_file(if in_log { "log.csv" } else { "stages.csv" }, damaged)
-    result = run_command(usual)
-    if result.exit_code == 2 {
-      expect result.stdout == "" and result.stderr.starts_with("cooling-audit: ")
-    } else {
-      expect result.exit_code == if result.stdout.contains(": FAIL (") { 1 } else { 0 }
-      expect result.stdout.ends_with(" failed as unproven\n") and result.stderr == ""
-    }
-  })
+  result = if in_log { run(in_chicago, damaged) } else { run(in_chicago, example_log, damaged) }
+  if result.exit_code == 2 {
+    expect result.stdout == "" and result.stderr.starts_with("cooling-audit: ")
+  } else {
+    expect result.exit_code == if result.stdout.contains(": FAIL (") { 1 } else { 0 }
+    expect result.stdout.ends_with(" failed as unproven\n") and result.stderr == ""
+  }
 }
 
 test "the most distant times and temperatures are audited" with scenarios {
-  with_tool(() => {
-    result = run_on(
-      ["soup,0000-01-01 00:00Z,1000000", "soup,9999-12-31 23:59:59.999999Z,-459.67"],
-      "--coldest -459.67 --hottest 1000000",
-    )
-    expect result.exit_code == 1
-    expect result.stdout.contains("no reading for 87658199h 59m 59.999999s\n")
-  })
+  log = log_of(["soup,0000-01-01 00:00Z,1000000", "soup,9999-12-31 23:59:59.999999Z,-459.67"])
+  result = run("{in_chicago} --coldest -459.67 --hottest 1000000", log)
+  expect result.exit_code == 1
+  expect result.stdout.contains("no reading for 87658199h 59m 59.999999s\n")
 }
 
 // Some loggers write this date when they have none.
 test "a local time that's past the year 9999 in UTC is refused" with scenarios {
-  with_tool(() => {
-    expect run_on(["soup,9999-12-31 23:59,70"])
-      == refused(`log.csv, line 2: "9999-12-31 23:59" is outside the years 0 to 9999`)
-  })
+  expect run(in_chicago, log_of(["soup,9999-12-31 23:59,70"]))
+    == refused(`log.csv, line 2: "9999-12-31 23:59" is outside the years 0 to 9999`)
 }
