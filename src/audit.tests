@@ -1,14 +1,4 @@
-import ./helpers { readings }
-
-fn two_stages(max_gap: Duration) -> Limits {
-  Limits {
-    stages: [
-      Stage { start: 135, target: 70, allowed: 2h },
-      Stage { start: 70, target: 41, allowed: 4h },
-    ],
-    max_gap,
-  }
-}
+import ./helpers { readings, two_stages }
 
 fn verdict(pairs: [(Int, Temperature)], max_gap: Duration = 10h) -> Verdict {
   audit(readings(pairs), two_stages(max_gap)).verdict

@@ -7,6 +7,7 @@ import ./command
 import ./curve { Reading }
 import ./drawn { draw_cooking_limits, draw_limits, draw_pot, draw_readings }
 import ./heating { Cooking }
+import ./helpers { pick }
 import ./history_model { Rise, Story, modeled_story }
 import ./model { StageOutcome }
 
@@ -108,8 +109,6 @@ fn write_log(edit rng: Rng, edit rows: List<Row>) -> Text {
 
   text + pick(edit rng, ["", ending])
 }
-
-fn pick(edit rng: Rng, choices: [Str]) -> Text { choices[rng.below(choices.size)] }
 
 fn expected_report(rows: [Row], limits: Limits, is_brief: Bool) -> (Text, Int) {
   var names = List<Text>(), verdicts = List<Verdict>()

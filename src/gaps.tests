@@ -1,10 +1,8 @@
-import ./helpers { minute, readings }
+import ./helpers { gap, readings }
 
 fn gaps_in(pairs: [(Int, Temperature)]) -> List<Gap> {
   wide_gaps(Curve(readings(pairs)), 135, 70, max_gap: 30m)
 }
-
-fn gap(since: Int, until: Int) -> Gap { Gap { since: minute(since), until: minute(until) } }
 
 test "a gap may be exactly as wide as the limit" {
   expect gaps_in([(0, 135), (30, 100), (60, 70)]) == []

@@ -1,6 +1,9 @@
+// Small builders that the tests of several modules share.
+import random { Rng }
 import ./audit { Limits, Stage }
 import ./crossing { Temperature }
 import ./curve { Reading }
+import ./gaps { Gap }
 import ./heating { Cooking, Reheats }
 
 pub fn minute(count: Int) -> Moment { Moment.epoch() + count * 1m }
@@ -10,15 +13,22 @@ pub fn readings(pairs: [(Int, Temperature)]) -> List<Reading> {
   pairs.map(((count, temperature)) => Reading { time: minute(count), temperature })
 }
 
-pub fn kitchen(reheats: Reheats = 0) -> Limits {
+pub fn gap(since: Int, until: Int) -> Gap { Gap { since: minute(since), until: minute(until) } }
+
+pub fn two_stages(max_gap: Duration = 1h) -> Limits {
   Limits {
     stages: [
       Stage { start: 135, target: 70, allowed: 2h },
       Stage { start: 70, target: 41, allowed: 4h },
     ],
-    max_gap: 1h,
-    cooking: Cooking { cooked: 165, max_heating: 2h, reheats },
+    max_gap,
   }
 }
 
+pub fn cooking_limits(reheats: Reheats = 0) -> Limits {
+  Limits { ..two_stages(), cooking: Cooking { cooked: 165, max_heating: 2h, reheats } }
+}
+
 pub fn log_of(rows: [Str]) -> Text { "batch,time,temperature\n{rows.join("\n")}\n" }
+
+pub fn pick(edit rng: Rng, choices: [Str]) -> Text { choices[rng.below(choices.size)] }

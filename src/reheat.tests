@@ -1,8 +1,8 @@
-import ./helpers { kitchen, minute, readings }
+import ./helpers { cooking_limits, gap, minute, readings }
 
 fn judge(pairs: [(Int, Temperature)]) -> EarlierCooling {
-  limits = kitchen()
-  audit_until_reheat(readings(pairs), limits, limits.cooking else panic("the kitchen cooks"))
+  limits = cooking_limits()
+  audit_until_reheat(readings(pairs), limits, limits.cooking else panic("these limits have it"))
 }
 
 fn EarlierCooling.times(self) -> List<Duration?> {
@@ -12,8 +12,6 @@ fn EarlierCooling.times(self) -> List<Duration?> {
 fn EarlierCooling.marks(self) -> List<Bool> {
   @stages.map(stage => stage is some(checked) and checked.has_wide_gap)
 }
-
-fn gap(since: Int, until: Int) -> Gap { Gap { since: minute(since), until: minute(until) } }
 
 test "an unfinished stage is timed until the reheat, and one that never started is left out" {
   cooling = judge([(0, 135), (60, 100), (120, 212)])

@@ -1,4 +1,5 @@
 import random { Rng }
+import ./helpers { pick }
 
 const wanted: List<Text> = ["batch", "time", "temperature"]
 
@@ -51,8 +52,6 @@ fn draw_other(edit rng: Rng) -> Text {
     pick(edit rng, ["\"", "\"", "\"iced", "pan 2\"", "\"a, b\""])
   }
 }
-
-fn pick(edit rng: Rng, choices: [Str]) -> Text { choices[rng.below(choices.size)] }
 
 // As in the log, a row with no temperature is refused.
 fn rows_of(text: Str) -> List<List<Text>> {
