@@ -1,6 +1,7 @@
 // Runs the real main on logs that begin on the stove, or that are reheated.
 import server/scenarios
 import ./command { in_utc, refused, reported, run }
+import ./helpers { log_of }
 
 const with_cooking = "{in_utc} --cooked 165 --max-heating 2h"
 const lowest_first = "start,target,allowed\n70,41,4h\n135,70,2h\n"
@@ -474,4 +475,68 @@ test "an earlier stage keeps its number, and says if the log misses its start" w
     "Result\n      2    135      70  30m logged  2h       log begins below 135\n"
   )
   expect report.contains("180  reheated\n") and report.contains("170  same time as line 5\n")
+}
+
+// The fish is never hot, the stew's log ends at its reheat, and the soup is hot again after one.
+test "a missing cook and an extra reheat fail nothing, but a served pot is unproven"
+    with scenarios {
+  log = """
+    batch,time,temperature
+    fish,2027-01-05 12:00,140
+    fish,2027-01-05 13:00,68
+    fish,2027-01-05 14:00,40
+    stew,2027-01-05 12:00,170
+    stew,2027-01-05 13:00,68
+    stew,2027-01-05 14:00,40
+    stew,2027-01-05 14:25,170
+    soup,2027-01-05 11:00,135
+    soup,2027-01-05 11:30,170
+    soup,2027-01-05 12:00,135
+    soup,2027-01-05 12:20,69
+    soup,2027-01-05 13:20,170
+    soup,2027-01-05 13:50,60
+    soup,2027-01-05 14:20,40
+
+    """
+  report = """
+    Cooling audit, allowing up to 1h between readings
+    Cooked at 165, allowing up to 30m of heating and 1 reheat
+
+    Batch fish: PASS
+      Stage  Start  Target  Took  Allowed  Result
+          1    135      70  55m   2h       in time
+          2     70      41  1h    4h       in time
+
+    Batch stew: FAIL (unproven)
+       Stage  Start  Target  Took       Allowed  Result
+           1    135      70  39m        2h       in time
+           2     70      41  1h         4h       in time
+      reheat     40     165  25m        30m      in time
+           1    135      70  0m logged  2h       log never gets down to 135
+           2     70      41  0m logged  4h       log never gets down to 70
+
+    Batch soup: PASS
+      Stage  Start  Target  Took    Allowed  Result
+          1    135      70  30m     2h       reheated in time
+          1    135      70  1h 48m  2h       in time
+          2     70      41  1h 59m  4h       in time
+
+    3 batches: 2 passed, 0 failed as too slow, 1 failed as unproven
+
+    """
+  expect run("{in_utc} --cooked 165 --max-heating 30m --reheats 1 --brief", log)
+    == reported(1, report)
+}
+
+test "readings that disagree about being hot can hide a slow reheat" with scenarios {
+  arguments = "{in_utc} --cooked 165 --max-heating 30m --reheats 1"
+  rows = [
+    "soup,2027-01-05 12:00,140",
+    "soup,2027-01-05 12:20,69",
+    "soup,2027-01-05 13:20,170",
+    "soup,2027-01-05 13:50,60",
+    "soup,2027-01-05 14:20,40",
+  ]
+  expect run(arguments, log_of(rows)).stdout.contains("Batch soup: FAIL (too slow)\n")
+  expect run(arguments, log_of(rows + ["soup,2027-01-05 13:20,164"])).exit_code == 0
 }

@@ -424,3 +424,84 @@ test "a local time that's past the year 9999 in UTC is refused" with scenarios {
   expect run(in_chicago, log_of(["soup,9999-12-31 23:59,70"]))
     == refused(`log.csv, line 2: "9999-12-31 23:59" is outside the years 0 to 9999`)
 }
+
+test "files from a spreadsheet are read, with their columns and rows in any order" with scenarios {
+  log = "\u{feff}Temperature,By,TIME,Batch\r\n"
+    + "20,kp,2027-01-05 16:00,dal\r\n"
+    + "60,kp,2027-01-05 14:00,dal\r\n"
+    + "18,kp,2027-01-05 15:00,dal\r\n"
+    + "24,kp,2027-01-05 15:30,dal\r\n"
+    + "9,kp,2027-01-05 17:00,dal\r\n"
+    + "4,kp,2027-01-05 18:00,dal\r\n"
+  stages = "Allowed,Target,Start\r\n2h,21,57\r\n4h,5,21\r\n"
+  report = """
+    Cooling audit, allowing up to 1h between readings
+
+    Batch dal: PASS
+      Stage  Start  Target  Took        Allowed  Result
+          1     57      21  1h 48m 13s  2h       in time
+          2     21       5  2h 52m 18s  4h       in time
+
+      Line  Time                        Temperature  Note
+         3  2027-01-05 14:00:00 +01:00           60
+            2027-01-05 14:04:17 +01:00           57  stage 1 starts
+            2027-01-05 14:55:42 +01:00           21  stage 2 starts
+         4  2027-01-05 15:00:00 +01:00           18
+         5  2027-01-05 15:30:00 +01:00           24  back above 21
+            2027-01-05 15:52:30 +01:00           21  stage 1 finishes
+         2  2027-01-05 16:00:00 +01:00           20
+         6  2027-01-05 17:00:00 +01:00            9
+            2027-01-05 17:48:00 +01:00            5  stage 2 finishes
+         7  2027-01-05 18:00:00 +01:00            4
+
+    1 batch: 1 passed, 0 failed as too slow, 0 failed as unproven
+
+    """
+  expect run("log.csv --stages stages.csv --max-gap 1h --zone Europe/Paris", log, stages)
+    == reported(0, report)
+}
+
+test "a local time that came twice stops the audit" with scenarios {
+  log = log_of([
+    "rice,2027-11-07 00:30,135",
+    "rice,2027-11-07 01:30,100",
+    "rice,2027-11-07 02:00,41",
+  ])
+  expect run(in_chicago, log) == refused(
+    `log.csv, line 3: "2027-11-07 01:30" came twice as the clocks went back, `
+      + "so add -05:00 or -06:00 to it"
+  )
+}
+
+test "a bad row is refused before look-alike names, and those before a hot gap" with scenarios {
+  rows = [
+    "rice,2027-01-05 08:00,170",
+    "rice,2027-01-05 14:00,150",
+    "rice,2027-01-05 15:00,70",
+    "rice,2027-01-05 16:00,41",
+    "Rice,2027-01-05 16:30,40",
+    "rice,2027-01-05 17:00,-999",
+  ]
+  expect run(in_utc, log_of(rows)).stderr.contains("below --coldest")
+  expect run(in_utc, log_of(rows[..5])) == refused(
+    `log.csv, line 6: "Rice" on line 6 and "rice" on line 2 `
+      + "differ only in case, spaces or how an accent is encoded"
+  )
+  expect run(in_utc, log_of(rows[..4])).stderr.contains("longer than --max-hot-gap")
+}
+
+test "a space beside a quoted cell is refused" with scenarios {
+  log = log_of([
+    "soup,2027-01-05 14:00,135",
+    ` "soup",2027-01-05 15:00,70`,
+    "soup,2027-01-05 16:00,41",
+  ])
+  expect run(in_utc, log) == refused("log.csv, line 3: an unquoted cell contains a quote")
+}
+
+test "a decimal comma is refused, unless its row is one cell short" with scenarios {
+  log = "batch,time,temperature,note\nsoup,2027-01-05 15:00,135,\nsoup,2027-01-05 16:00,41,9"
+  expect run(in_utc, "{log},\n")
+    == refused("log.csv, line 3: a row has a different number of cells than the header")
+  expect run(in_utc, "{log}\n").exit_code == 0
+}
