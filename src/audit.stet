@@ -1,22 +1,12 @@
 // Decides whether the readings of one cooling prove that it was within the limits.
 part guarantees, lemmas
 
-import ./crossing { Fall, Temperature, Time, line_falls }
+import ./crossing { Fall, line_falls }
 import ./curve { Curve, Point, Reading, describes, is_in_order }
 import ./gaps { Gap, is_cooling, wide_gaps }
-import ./heating { Cooking }
+import ./limits { Limits, Stage }
 import ./timing { Timing, find_finish, find_start, measure }
-
-pub data Stage { start: Temperature, target: Temperature, allowed: Duration }
-  where start > target, allowed >= 0s
-
-// Without `cooking`, a batch's whole log is one cooling.
-pub data Limits { stages: List<Stage>, max_gap: Duration, cooking: Cooking? = none }
-  where stages.size > 0,
-    max_gap >= 0s,
-    if cooking is some(rules) {
-      every stage in stages { stage.start < rules.cooked }
-    }
+import ./units { Temperature, Time }
 
 pub type Verdict = pass | too_slow | unproven
 
@@ -145,18 +135,4 @@ fn decide(stages: [StageResult], gaps: [Gap]) -> Verdict {
   if not gaps.is_empty() { return :unproven }
   if stages.any(checked => checked.is_too_slow()) { return :too_slow }
   if stages.all(checked => checked.timing.is_complete()) { :pass } else { :unproven }
-}
-
-pub fn Limits.highest_start(self) -> Temperature {
-  claim every stage in @stages { stage.start <= result }
-  claim any stage in @stages { stage.start == result }
-
-  (@stages.max_by(stage => stage.start) else never).start
-}
-
-pub fn Limits.lowest_target(self) -> Temperature {
-  claim every stage in @stages { stage.target >= result }
-  claim any stage in @stages { stage.target == result }
-
-  (@stages.min_by(stage => stage.target) else never).target
 }

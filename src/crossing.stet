@@ -1,13 +1,6 @@
 // Estimates when food crossed a threshold, along the straight line between two readings.
 
-// Degrees, on whichever scale the user keeps. Nothing is colder than absolute zero in Fahrenheit,
-// so the -999 that a logger writes for a failed probe can't pass as cold food.
-pub type Degrees = Decimal(6)
-pub type Temperature = Degrees where -459.67 <= it <= 1_000_000
-
-// Wide enough for the years 0 to 9999. A Moment's arithmetic is clamped at the ends of its range,
-// and this keeps well clear of them.
-pub type Time = Moment where -(1 << 58) <= it.micros() <= 1 << 58
+import ./units { Temperature, Time }
 
 // Food that went from `warm` at `since` to `cool` at `until`.
 pub data Fall { since: Time, warm: Temperature, until: Time, cool: Temperature }

@@ -1,5 +1,5 @@
 // Puts a batch's readings in order of time, and merges those that were taken at the same moment.
-import ./crossing { Temperature, Time }
+import ./units { Temperature, Time }
 
 pub data Reading { time: Time, temperature: Temperature }
 

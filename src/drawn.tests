@@ -1,10 +1,10 @@
 // Draws limits and logs that look like cooling, so that every verdict is common. They last some
 // seconds and span some degrees, and often tie or miss a tie by the least that can be written.
 import random { Rng }
-import ./audit { Limits, Stage }
-import ./crossing { Degrees, Temperature }
 import ./curve { Reading }
 import ./heating { Cooking, Reheats }
+import ./limits { Limits, Stage }
+import ./units { Degrees, Temperature }
 
 // A whole number and a fraction, in millionths.
 fn with_fraction(edit rng: Rng, whole: Int) -> Int {

@@ -2,13 +2,14 @@
 // worked out from the model and the drawn values, with none of the program's reading or wording.
 import random { Rng }
 import server/scenarios { CommandResult }
-import ./audit { Limits, Stage, Verdict }
+import ./audit { Verdict }
 import ./command
 import ./curve { Reading }
 import ./drawn { draw_cooking_limits, draw_limits, draw_pot, draw_readings }
 import ./heating { Cooking }
 import ./helpers { pick }
 import ./history_model { Rise, Story, modeled_story }
+import ./limits { Limits, Stage }
 import ./model { StageOutcome }
 
 // In `report`, the words of a line have one space between them.

@@ -1,6 +1,6 @@
 // Finds the stretches of cooling that have too few readings to prove anything.
-import ./crossing { Temperature }
 import ./curve { Curve, Point }
+import ./units { Temperature }
 
 pub data Gap { since: Moment, until: Moment } where since < until
 

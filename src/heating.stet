@@ -1,6 +1,6 @@
 // Times food on its way up to the cooked temperature.
-import ./crossing { Temperature, Time }
 import ./curve { Point }
+import ./units { Temperature, Time }
 
 pub type Reheats = Int where 0 <= it <= 9
 

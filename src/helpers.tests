@@ -1,10 +1,10 @@
 // Small builders that the tests of several modules share.
 import random { Rng }
-import ./audit { Limits, Stage }
-import ./crossing { Temperature }
 import ./curve { Reading }
 import ./gaps { Gap }
 import ./heating { Cooking, Reheats }
+import ./limits { Limits, Stage }
+import ./units { Temperature }
 
 pub fn minute(count: Int) -> Moment { Moment.epoch() + count * 1m }
 

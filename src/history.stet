@@ -1,11 +1,12 @@
 // Follows a batch through its cook and its reheats, and gives one verdict for all of it.
 part history_guarantees
 
-import ./audit { Audit, Limits, Stage, Verdict, audit }
-import ./crossing { Time }
+import ./audit { Audit, Verdict, audit }
 import ./curve { Curve, Reading, between, is_all_at_least, is_all_at_most }
 import ./heating { Cooking, Heating }
+import ./limits { Limits, Stage }
 import ./reheat { EarlierCooling, audit_until_reheat, finishes_in_time, stage_is_caught_in_time }
+import ./units { Time }
 
 pub data History { verdict: Verdict, cook: Heating?, earlier: List<EarlierCooling>, last: Audit }
 

@@ -1,6 +1,6 @@
-import ./crossing { Temperature }
 import ./heating { Reheats }
 import ./helpers { cooking_limits, minute, readings }
+import ./units { Temperature }
 
 // Goes on from the last pair to cool well within the limits.
 fn then_cooled(pairs: [(Int, Temperature)]) -> List<Reading> {

@@ -1,14 +1,15 @@
 // Compares a batch's history with a slow model, which goes through the log one time at a time. It
 // leaves each stage to the model of one cooling, and shares none of the program's code.
 import random
-import ./audit { Limits, Stage, StageResult, Verdict }
-import ./crossing { Degrees, Temperature }
+import ./audit { StageResult, Verdict }
 import ./curve { Reading }
 import ./drawn { draw_cooking_limits, draw_pot }
 import ./gaps { Gap }
 import ./heating { Cooking, Heating }
 import ./history { follow }
+import ./limits { Limits, Stage }
 import ./model { StageOutcome, modeled }
+import ./units { Degrees, Temperature }
 
 pub data Rise { start: Temperature, since: Moment, until: Moment }
 

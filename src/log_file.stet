@@ -1,10 +1,10 @@
 // Reads the temperature log, from a CSV file with the columns batch, time and temperature.
 import unicode
 import zone { OffsetSeconds, Zone }
-import ./audit { Limits, Stage }
-import ./crossing { Degrees, Temperature, Time }
 import ./curve { Curve, Reading }
+import ./limits { Limits, Stage }
 import ./sheet { BadInput, Row }
+import ./units { Degrees, Temperature, Time }
 import ./wording { degrees, length }
 
 // The report can't show a moment outside these.

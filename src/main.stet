@@ -6,14 +6,15 @@ import io
 import system
 import tzdata
 import zone { Zone }
-import ./audit { Limits, Verdict }
-import ./crossing { Temperature }
+import ./audit { Verdict }
 import ./heating { Cooking, Reheats }
 import ./history { History, follow }
+import ./limits { Limits }
 import ./log_file { Batch, has_distinct_names, has_no_hot_gap }
 import ./report { Form }
 import ./sheet { BadInput }
 import ./stages_file
+import ./units { Temperature }
 import ./wording { degrees }
 
 const all_passed: u8 = 0

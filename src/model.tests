@@ -1,12 +1,13 @@
 // Compares the audit with a slow model, which walks through the log one second at a time, and also
 // stops at each reading. It shares the audit's types, but none of its code.
 import random
-import ./audit { Limits, Stage, Verdict, audit }
-import ./crossing { Degrees, Temperature }
+import ./audit { Verdict, audit }
 import ./curve { Reading }
 import ./drawn { draw_limits, draw_readings }
 import ./gaps { Gap }
+import ./limits { Limits, Stage }
 import ./timing { Mark }
+import ./units { Degrees, Temperature }
 
 pub data StageOutcome { start: Mark, finish: Mark, taken: Duration, has_wide_gap: Bool }
 pub data Outcome { verdict: Verdict, stages: List<StageOutcome>, gaps: List<Gap> }

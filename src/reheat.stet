@@ -1,10 +1,11 @@
 // Judges a cooling that a reheat brought to an end.
-import ./audit { Limits, Stage, StageResult, audit }
-import ./crossing { Temperature, Time }
+import ./audit { StageResult, audit }
 import ./curve { Curve, Point, Reading, between, is_all_at_least, is_all_at_most }
 import ./gaps { Gap, wide_gaps }
 import ./heating { Cooking, Heating }
+import ./limits { Limits, Stage }
 import ./timing { measure }
+import ./units { Temperature, Time }
 
 // `stages` has none for a stage that never started. A stage whose finish is `:after_log` was timed
 // until the reheat.

@@ -1,12 +1,13 @@
 // Lays out the results for a person to read.
 import printf
 import unicode
-import ./audit { Limits, StageResult, Verdict }
-import ./crossing { Temperature }
+import ./audit { StageResult, Verdict }
 import ./heating { Heating }
 import ./history { History }
+import ./limits { Limits }
 import ./log_file { Batch }
 import ./timeline
+import ./units { Temperature }
 import ./wording { degrees, length, whole_minutes }
 
 // A brief report has no readings, and gives Took in whole minutes.

@@ -1,7 +1,7 @@
 // Reads the rows and cells of the CSV files that hold the stages and the log.
 import csv
 import unicode
-import ./crossing { Degrees, Temperature }
+import ./units { Degrees, Temperature }
 
 pub data BadInput { line: Int?, message: Text }
 

@@ -1,6 +1,6 @@
 // Reads the cooling stages, from a CSV file with the columns start, target and allowed.
 import time
-import ./audit { Stage }
+import ./limits { Stage }
 import ./sheet { BadInput, Row }
 
 pub fn parse(text: Str) -> List<Stage> {

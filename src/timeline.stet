@@ -2,10 +2,10 @@
 import unicode
 import zone
 import ./audit { StageResult }
-import ./crossing { Temperature }
 import ./gaps { Gap }
 import ./history { History }
 import ./log_file { Entry }
+import ./units { Temperature }
 import ./wording { degrees, length }
 
 type Event = logged(Entry) | crossed(threshold: Temperature, note: Text) | gap(Gap)

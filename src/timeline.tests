@@ -1,8 +1,8 @@
 import random
 import tzdata
-import ./audit { Limits, Stage }
 import ./drawn { draw_limits, draw_readings }
 import ./history { follow }
+import ./limits { Limits, Stage }
 import ./log_file
 
 fn timeline_of(rows: [Str]) -> Text {

@@ -1,7 +1,8 @@
 // Times a fall from one temperature to another: from the first time that the food is down to the
 // start, to the last time that it comes down to the target.
-import ./crossing { Fall, Temperature, starts_before_finishing }
+import ./crossing { Fall, starts_before_finishing }
 import ./curve { Curve, Point }
+import ./units { Temperature }
 
 // When a clock started or stopped, or else on which side of the log that must have been.
 pub type Mark = at(Moment) | before_log | after_log

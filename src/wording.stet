@@ -1,6 +1,6 @@
 // Writes temperatures and lengths of time for the report. Nothing is rounded down here, so a value
 // that's over its limit never looks equal to it.
-import ./crossing { Degrees }
+import ./units { Degrees }
 
 type Seconds = Decimal(6)
 
