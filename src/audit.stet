@@ -1,5 +1,5 @@
 // Decides whether the readings of one cooling prove that it was within the limits.
-part guarantees, lemmas
+part audit_guarantees, audit_lemmas
 
 import ./crossing { Fall, line_falls }
 import ./curve { Curve, Point, Reading, describes, is_in_order }

@@ -1,7 +1,8 @@
 // The terms of the claims in history.stet, and what follows from them.
 part of history
 
-// When the cooling began that comes after the cook and `count` earlier ones.
+// When the cooling began that comes after the cook and `count` earlier ones. No batch is empty,
+// so the epoch is never the answer. It's there to keep this defined for any list of readings.
 spec fn began(readings: [Reading], cook: Heating?, earlier: [EarlierCooling], count: Int) -> Time {
   if 0 < count <= earlier.size { return earlier[count - 1].reheat }
   if cook is some(heating) {

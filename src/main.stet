@@ -135,6 +135,8 @@ fn print_audits(batches: [Batch], limits: Limits, form: Form) -> List<Verdict> {
   verdicts
 }
 
+// This is split from `print_audits` for the proof. A loop inside `with_stdout` can't have an
+// invariant about the output, so it needs a function of its own to claim what it prints.
 fn print_sections(batches: [Batch], limits: Limits, form: Form) -> List<Verdict> {
   claim if succeeds {
     result == batches.map(batch => audit_batch(batch, limits).verdict)

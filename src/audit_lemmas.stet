@@ -1,4 +1,5 @@
-// The steps behind the claims in audit.stet and guarantees.stet. Nothing else relies on these.
+// The steps behind the claims in audit.stet and audit_guarantees.stet. Nothing else relies on
+// these.
 part of audit
 
 // Two readings with nothing between them are neighboring points on the curve.
