@@ -233,6 +233,3 @@ be refused just when two of them clash.
 Three more rules are only tested: the refusal of a second temperature heading, on random headings;
 the refusal of an offset that `--zone` didn't have, on each side of a change of the clocks; and that
 empty rows above the headings change nothing but line numbers, on random files, both good and broken.
-
-### Checked at run time
-The program stops if a row that it has read doesn't have the three cells that were asked for.

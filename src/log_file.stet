@@ -3,7 +3,7 @@ import unicode
 import zone { OffsetSeconds, Zone }
 import ./curve { Curve, Reading }
 import ./limits { Limits, Stage }
-import ./sheet { BadInput, Row }
+import ./sheet { BadInput, Cell, Sheet }
 import ./units { Degrees, Temperature, Time }
 import ./wording { degrees, length }
 
@@ -56,22 +56,26 @@ pub fn parse(text: Str, kitchen: Zone?, coldest: Temperature, hottest: Temperatu
 
   claim if succeeds { has_distinct_names(result) }
 
+  sheet = Sheet(text)
+  refuse_second_probe(sheet.headings())
+
   var entries_by_name = Map<Text, List<Entry>>()
-  sheet.each_row(text, ["batch", "time", "temperature"], refuse_second_probe, row => {
+  sheet.each_row(["batch", "time", "temperature"], row => {
     invariant every _, entries in entries_by_name {
       entries.size > 0
         and every entry in entries { coldest <= entry.reading.temperature <= hottest }
     }
 
-    [name, time_cell, temperature_cell] = row.cells else panic("three columns were asked for")
-    if name.is_empty() {
-      fail BadInput { line: row.line, message: "the batch has no name" }
+    [name, time_cell, temperature_cell] = row
+    if name.text.is_empty() {
+      fail BadInput { line: name.line, message: "the batch has no name" }
     }
 
-    (time, utc_offset) = parse_time(row, time_cell, kitchen)
-    temperature = parse_temperature(row, temperature_cell, coldest, hottest)
+    (time, utc_offset) = parse_time(time_cell, kitchen)
+    temperature = parse_temperature(temperature_cell, coldest, hottest)
     reading = Reading { time, temperature }
-    entries_by_name.get_or_insert(name, []).push(Entry { reading, line: row.line, utc_offset })
+    entries_by_name.get_or_insert(name.text, [])
+      .push(Entry { reading, line: name.line, utc_offset })
   })
 
   // An empty log mustn't look like one in which every batch passed.
@@ -85,13 +89,12 @@ pub fn parse(text: Str, kitchen: Zone?, coldest: Temperature, hottest: Temperatu
 }
 
 // Other columns are passed over, so a second probe's would be too, however warm it read.
-fn refuse_second_probe(headings: Row) {
-  own = headings.cells.find_where(heading => heading.lower_ascii() == "temperature") else return
-  for at, heading in headings.cells {
-    if at != own and heading.lower_ascii().starts_with("temperature") {
-      fail headings.bad_cell(
-        heading,
-        "looks like a second column of temperatures, so give each reading its own row",
+fn refuse_second_probe(headings: [Cell]) {
+  own = headings.find_where(heading => heading.text.lower_ascii() == "temperature") else return
+  for at, heading in headings {
+    if at != own and heading.text.lower_ascii().starts_with("temperature") {
+      fail heading.refusal(
+        "looks like a second column of temperatures, so give each reading its own row"
       )
     }
   }
@@ -154,56 +157,49 @@ fn first_line_at(batch: Batch, time: Time) -> Int {
 }
 
 // The limits are checked before a temperature's own range, so that -999 is told of --coldest too.
-fn parse_temperature(
-  row: Row,
-  cell: Str,
-  coldest: Temperature,
-  hottest: Temperature,
-) -> Temperature {
-  problem = match Degrees.read(cell) {
+fn parse_temperature(cell: Cell, coldest: Temperature, hottest: Temperature) -> Temperature {
+  problem = match Degrees.read(cell.text) {
     some(logged) if logged < coldest => "below --coldest, which is {degrees(coldest)}"
     some(logged) if logged > hottest => "above --hottest, which is {degrees(hottest)}"
-    else => return row.temperature(cell)
+    else => return cell.temperature()
   }
 
-  fail row.bad_cell(cell, "isn't a possible temperature: it's {problem}")
+  fail cell.refusal("isn't a possible temperature: it's {problem}")
 }
 
 // Returns the moment and its offset from UTC. It refuses what it would have to guess or round,
 // since a change of the clocks could hide an hour of cooling.
-fn parse_time(row: Row, cell: Str, kitchen: Zone?) -> (Time, OffsetSeconds) {
-  parsed = (if has_minutes(cell) { zone.parse_iso8601(cell) } else { none })
-    else fail row.bad_cell(cell, "isn't a date and time, such as 2027-01-05 14:30")
-  if parsed.extra_nanos % 1000 != 0 { fail row.bad_cell(cell, "is finer than a microsecond") }
+fn parse_time(cell: Cell, kitchen: Zone?) -> (Time, OffsetSeconds) {
+  parsed = (if has_minutes(cell.text) { zone.parse_iso8601(cell.text) } else { none })
+    else fail cell.refusal("isn't a date and time, such as 2027-01-05 14:30")
+  if parsed.extra_nanos % 1000 != 0 { fail cell.refusal("is finer than a microsecond") }
 
   if parsed.offset is some(seconds) {
-    moment = parsed.moment() else fail row.bad_cell(cell, "is outside the years 0 to 9999")
+    moment = parsed.moment() else fail cell.refusal("is outside the years 0 to 9999")
 
     // A range such as 07:00-07:30 is also a time with an offset, and only the zone can tell which.
     if kitchen is some(local)
-        and has_minus_offset(cell)
+        and has_minus_offset(cell.text)
         and seconds != local.offset_at(moment).seconds {
-      fail row.bad_cell(
-        cell,
-        "has a UTC offset that --zone didn't have then: if it's a range, give one time",
+      fail cell.refusal(
+        "has a UTC offset that --zone didn't have then: if it's a range, give one time"
       )
     }
 
     return (moment, seconds)
   }
 
-  local = kitchen else fail row.bad_cell(
-    cell,
-    "has no UTC offset, so name the kitchen's time zone, as in --zone America/Chicago",
+  local = kitchen else fail cell.refusal(
+    "has no UTC offset, so name the kitchen's time zone, as in --zone America/Chicago"
   )
   match parsed.moment_in(local) {
     :unique(moment) if year_0 <= moment < year_10000 => (moment, local.offset_at(moment).seconds)
-    :unique(_) => fail row.bad_cell(cell, "is outside the years 0 to 9999")
+    :unique(_) => fail cell.refusal("is outside the years 0 to 9999")
     :ambiguous(first, second) => {
       choices = "{local.format("%:z", first)} or {local.format("%:z", second)}"
-      fail row.bad_cell(cell, "came twice as the clocks went back, so add {choices} to it")
+      fail cell.refusal("came twice as the clocks went back, so add {choices} to it")
     }
-    :skipped(_, _) => fail row.bad_cell(cell, "was skipped as the clocks went forward")
+    :skipped(_, _) => fail cell.refusal("was skipped as the clocks went forward")
   }
 }
 

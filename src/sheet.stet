@@ -5,35 +5,47 @@ import ./units { Degrees, Temperature }
 
 pub data BadInput { line: Int?, message: Text }
 
-// The cells are trimmed.
-pub data Row { line: Int, cells: List<Text> }
+// The text is trimmed.
+pub data Cell { line: Int, text: Str }
 
-// Headings can be in any order and any case. Other columns and empty rows are passed over.
-// `check_headings` gets every heading, and `handle` gets a row's cells in the order of `columns`.
-pub fn each_row(
-  text: Str,
-  columns: [Str],
-  check_headings: fn(Row) fails BadInput,
-  handle: fn(Row) fails BadInput,
-) {
+// A file that has been read as far as its headings, which are its first row that isn't empty.
+pub unique type Sheet {
+  reader: csv.LineReader,
+  lines: List<Str>,
+  lines_read: Size,
+  names: List<Text>,
+} where lines_read <= lines.size
+
+pub fn Sheet.new(text: Str) -> Sheet {
   var reader = csv.line_reader(',')
   reader.max_row_bytes = text.size + 1  // No row is too long.
-  var lines = text.lines()[..], names = List<Text>()
-  while names.is_empty() and lines.first() is some(line) {
+  lines = text.lines()
+  for at, line in lines {
     if read_line(edit reader, line) and not is_empty_row(reader.row) {
       names = reader.row.map(name => copy unicode.trim(name))
+      return Sheet { reader, lines, lines_read: at + 1, names }
     }
-
-    lines = lines[1..]
   }
 
-  check_headings(Row { line: reader.line, cells: names })
-  positions = find_columns(names, reader.line, columns)
-  for line in lines {
-    if not read_line(edit reader, line) { continue }
-    if reader.row.size != names.size { fail bad_csv(reader.line, :wrong_cell_count) }
-    if is_empty_row(reader.row) { continue }
-    handle(Row { line: reader.line, cells: positions.map(at => copy unicode.trim(reader.row[at])) })
+  Sheet { reader, lines: [], lines_read: 0, names: [] }
+}
+
+pub fn Sheet.headings(self) -> List<Cell> {
+  @names.map(name => Cell { line: @lines_read, text: name })
+}
+
+// `handle` gets each row's cells in the order of `columns`, whose headings can be in any order and
+// any case. Other columns and empty rows are passed over.
+pub fn Sheet.each_row<n>(take self, columns: [Str; n], handle: fn([Cell; n]) fails BadInput) {
+  positions = find_columns(@names, @lines_read, columns)
+  for line in @lines[@lines_read..] {
+    if not read_line(edit @reader, line) { continue }
+    if @reader.row.size != @names.size { fail bad_csv(@reader.line, :wrong_cell_count) }
+    if is_empty_row(@reader.row) { continue }
+
+    var cells = [Cell { line: @reader.line, text: "" }; n]
+    for column, at in positions { cells[column].text = unicode.trim(@reader.row[at]) }
+    handle(cells)
   }
 }
 
@@ -56,7 +68,7 @@ fn read_line(edit reader: csv.LineReader, line: Str) -> Bool {
 
 fn find_columns(names: [Text], line: Int, columns: [Str]) -> List<Int> {
   claim if succeeds {
-    every at in result { 0 <= at < names.size }
+    result.size == columns.size and every at in result { 0 <= at < names.size }
   }
 
   headings = names.map(name => name.lower_ascii())
@@ -71,15 +83,13 @@ fn bad_csv(line: Int, kind: csv.ErrorKind) -> BadInput {
   BadInput { line, message: "{kind.message()}" }
 }
 
-// Describes what's wrong with one of this row's cells.
-pub fn Row.bad_cell(self, cell: Str, problem: Str) -> BadInput {
-  BadInput { line: @line, message: "\"{cell}\" {problem}" }
+// Describes what's wrong with this cell.
+pub fn Cell.refusal(self, problem: Str) -> BadInput {
+  BadInput { line: @line, message: "\"{@text}\" {problem}" }
 }
 
-pub fn Row.temperature(self, cell: Str) -> Temperature {
-  degrees = Degrees.read(cell) else fail @bad_cell(
-    cell,
-    "isn't a temperature, such as 70 or 21.5, with up to 6 decimal places",
-  )
-  Temperature.of(degrees) else fail @bad_cell(cell, "isn't a possible temperature")
+pub fn Cell.temperature(self) -> Temperature {
+  degrees = Degrees.read(@text)
+    else fail @refusal("isn't a temperature, such as 70 or 21.5, with up to 6 decimal places")
+  Temperature.of(degrees) else fail @refusal("isn't a possible temperature")
 }

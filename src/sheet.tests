@@ -56,18 +56,15 @@ fn draw_other(edit rng: Rng) -> Text {
 // As in the log, a row with no temperature is refused.
 fn rows_of(text: Str) -> List<List<Text>> {
   var rows = List<List<Text>>()
-  each_row(
-    text,
-    wanted.map(column => column[..]),
-    _ => {},
-    row => {
-      _ = row.temperature(row.cells[2])
-      rows.push(row.cells)
-    },
-  )
+  Sheet(text).each_row(["batch", "time", "temperature"], row => {
+    _ = row[2].temperature()
+    rows.push(texts_of(row))
+  })
 
   rows
 }
+
+fn texts_of(cells: [Cell]) -> List<Text> { cells.map(cell => copy cell.text) }
 
 // Most are refused, so it takes many sheets to find one that's wrongly accepted.
 test "every row that was typed is read, or else the sheet is refused" {
@@ -127,17 +124,18 @@ fn refusal(text: Str) -> Text {
 
 // Every heading and row that's read, and then any refusal, with `skipped` taken off each line.
 fn outcome(text: Str, skipped: Int = 0) -> List<Text> {
-  var headings = List<Text>(), seen = List<Text>()
-  each_row(
-    text,
-    wanted.map(column => column[..]),
-    row => { headings = row.cells },
-    row => seen.push("{row.line - skipped}: {row.cells}"),
-  ) catch e {
+  var seen = List<Text>()
+  {
+    sheet = Sheet(text)
+    for heading in sheet.headings() { seen.push("{heading.line - skipped}: {heading.text}") }
+    sheet.each_row(["batch", "time", "temperature"], row => {
+      for cell in row { seen.push("{cell.line - skipped}: {cell.text}") }
+    })
+  } catch e {
     seen.push("{e.line.map(line => line - skipped) else 0}: {e.message}")
   }
 
-  headings + seen
+  seen
 }
 
 fn draw_empty_row(edit rng: Rng) -> Text {

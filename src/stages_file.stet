@@ -1,33 +1,28 @@
 // Reads the cooling stages, from a CSV file with the columns start, target and allowed.
 import time
 import ./limits { Stage }
-import ./sheet { BadInput, Row }
+import ./sheet { BadInput, Cell, Sheet }
 
 pub fn parse(text: Str) -> List<Stage> {
   claim if succeeds { result.size > 0 }
 
   var stages = List<Stage>()
-  sheet.each_row(
-    text,
-    ["start", "target", "allowed"],
-    _ => {},
-    row => stages.push(parse_stage(row)),
-  )
+  Sheet(text).each_row(["start", "target", "allowed"], row => stages.push(parse_stage(row)))
   if stages.is_empty() { fail BadInput { line: none, message: "there are no stages" } }
   stages
 }
 
-fn parse_stage(row: Row) -> Stage {
-  [start_cell, target_cell, allowed_cell] = row.cells else panic("three columns were asked for")
-  start = row.temperature(start_cell)
-  target = row.temperature(target_cell)
+fn parse_stage(row: [Cell; 3]) -> Stage {
+  [start_cell, target_cell, allowed_cell] = row
+  start = start_cell.temperature()
+  target = target_cell.temperature()
   if target >= start {
-    fail row.bad_cell(target_cell, "isn't below the starting temperature")
+    fail target_cell.refusal("isn't below the starting temperature")
   }
 
-  allowed = time.parse_duration(allowed_cell)
-    else fail row.bad_cell(allowed_cell, "isn't a length of time, such as 2h, 90m or 1h30m")
-  if allowed <= 0s { fail row.bad_cell(allowed_cell, "allows no time") }
+  allowed = time.parse_duration(allowed_cell.text)
+    else fail allowed_cell.refusal("isn't a length of time, such as 2h, 90m or 1h30m")
+  if allowed <= 0s { fail allowed_cell.refusal("allows no time") }
 
   Stage { start, target, allowed }
 }
