@@ -1,9 +1,12 @@
 // Small builders that the tests of several modules share.
 import random { Rng }
+import zone { Zone }
 import ./curve { Reading }
 import ./gaps { Gap }
 import ./heating { Cooking, Reheats }
 import ./limits { Limits, Stage }
+import ./log_file { Batch }
+import ./probe { ProbeRange }
 import ./units { Temperature }
 
 pub fn minute(count: Int) -> Moment { Moment.epoch() + count * 1m }
@@ -32,3 +35,13 @@ pub fn cooking_limits(reheats: Reheats = 0) -> Limits {
 pub fn log_of(rows: [Str]) -> Text { "batch,time,temperature\n{rows.join("\n")}\n" }
 
 pub fn pick(edit rng: Rng, choices: [Str]) -> Text { choices[rng.below(choices.size)] }
+
+// Reads a log as the command does when the optional limits are left out.
+pub fn parse_log(log: Str, local_zone: Zone? = none) -> List<Batch> {
+  log_file.parse(log, local_zone, ProbeRange { coldest: -100, hottest: 500 })
+}
+
+pub fn problem_with(log: Str) -> Text {
+  _ = parse_log(log) catch e { return e.message }
+  "accepted"
+}

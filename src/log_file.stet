@@ -3,8 +3,9 @@ import unicode
 import zone { OffsetSeconds, Zone }
 import ./curve { Curve, Reading }
 import ./limits { Limits, Stage }
+import ./probe { ProbeRange, parse_temperature }
 import ./sheet { BadInput, Cell, Sheet }
-import ./units { Degrees, Temperature, Time }
+import ./units { Time }
 import ./wording { degrees, length }
 
 // The report can't show a moment outside these.
@@ -47,10 +48,12 @@ fn name_key(name: Str) -> Text {
 fn is_any_space(char: Char) -> Bool { char.is_space() or char is '\u{200b}' | '\u{feff}' }
 
 // Batches come in the order of their first rows. `kitchen` is the zone of times with no offset.
-pub fn parse(text: Str, kitchen: Zone?, coldest: Temperature, hottest: Temperature) -> List<Batch> {
+pub fn parse(text: Str, kitchen: Zone?, believed: ProbeRange) -> List<Batch> {
   claim if succeeds {
     every batch in result {
-      every entry in batch.entries { coldest <= entry.reading.temperature <= hottest }
+      every entry in batch.entries {
+        believed.coldest <= entry.reading.temperature <= believed.hottest
+      }
     }
   }
 
@@ -62,8 +65,9 @@ pub fn parse(text: Str, kitchen: Zone?, coldest: Temperature, hottest: Temperatu
   var entries_by_name = Map<Text, List<Entry>>()
   sheet.each_row(["batch", "time", "temperature"], row => {
     invariant every _, entries in entries_by_name {
-      entries.size > 0
-        and every entry in entries { coldest <= entry.reading.temperature <= hottest }
+      entries.size > 0 and every entry in entries {
+        believed.coldest <= entry.reading.temperature <= believed.hottest
+      }
     }
 
     [name, time_cell, temperature_cell] = row
@@ -72,7 +76,7 @@ pub fn parse(text: Str, kitchen: Zone?, coldest: Temperature, hottest: Temperatu
     }
 
     (time, utc_offset) = parse_time(time_cell, kitchen)
-    temperature = parse_temperature(temperature_cell, coldest, hottest)
+    temperature = parse_temperature(temperature_cell, believed)
     reading = Reading { time, temperature }
     entries_by_name.get_or_insert(name.text, [])
       .push(Entry { reading, line: name.line, utc_offset })
@@ -154,17 +158,6 @@ fn first_line_at(batch: Batch, time: Time) -> Int {
   require batch.entries.any(entry => entry.reading.time == time)
 
   (batch.entries.first_where(entry => entry.reading.time == time) else never).line
-}
-
-// The limits are checked before a temperature's own range, so that -999 is told of --coldest too.
-fn parse_temperature(cell: Cell, coldest: Temperature, hottest: Temperature) -> Temperature {
-  problem = match Degrees.read(cell.text) {
-    some(logged) if logged < coldest => "below --coldest, which is {degrees(coldest)}"
-    some(logged) if logged > hottest => "above --hottest, which is {degrees(hottest)}"
-    else => return cell.temperature()
-  }
-
-  fail cell.refusal("isn't a possible temperature: it's {problem}")
 }
 
 // Returns the moment and its offset from UTC. It refuses what it would have to guess or round,

@@ -1,6 +1,7 @@
 import random { Rng }
 import time
 import tzdata
+import ./helpers { parse_log, problem_with }
 
 const heading = "batch,time,temperature\n"
 
@@ -8,19 +9,14 @@ fn chicago() -> Zone { tzdata.load("America/Chicago") else panic("that's a zone"
 
 // The time in UTC and its offset in minutes, or else what's wrong with it.
 fn time_of(cell: Str, kitchen: Zone? = none) -> Text {
-  batches = parse("{heading}soup,{cell},70\n", kitchen, -100, 500) catch e { return e.message }
+  batches = parse_log("{heading}soup,{cell},70\n", kitchen) catch e { return e.message }
   entry = batches[0].entries[0]
   "{time.format(entry.reading.time)} {entry.utc_offset / 60}"
 }
 
-fn problem(log: Str) -> Text {
-  _ = parse(log, none, -100, 500) catch e { return e.message }
-  "accepted"
-}
-
 test "rows are gathered by the name of their batch, which is kept as typed" {
   rows = ["purée", "Rice 1", " purée ", "puree"].map(name => "{name},2027-01-05T14:00Z,70")
-  batches = parse(heading + rows.join("\n"), none, -100, 500)
+  batches = parse_log(heading + rows.join("\n"))
   expect batches.map(batch => "{batch.name} {batch.entries.map(entry => entry.line)}")
     == ["purée [2, 4]", "Rice 1 [3]", "puree [5]"]
 }
@@ -70,7 +66,7 @@ test "a log is refused just when one name is typed in two ways" {
       }
     }
 
-    expect (rows, problem(heading + rows.join(""))) == (rows, expected)
+    expect (rows, problem_with(heading + rows.join(""))) == (rows, expected)
   }
 
   expect 2000 <= refused <= 8000
@@ -125,10 +121,10 @@ test "a log is refused just when a second heading begins with temperature" {
     if probes.first() is some(second) {
       message = "\"{second}\" looks like a second column of temperatures, "
         + "so give each reading its own row"
-      expect (log, problem(log)) == (log, message)
+      expect (log, problem_with(log)) == (log, message)
       refused += 1
     } else {
-      expect parse(log, none, -100, 500)[0].entries.map(entry => entry.reading.temperature) == [70]
+      expect parse_log(log)[0].entries.map(entry => entry.reading.temperature) == [70]
     }
   }
 
@@ -136,7 +132,7 @@ test "a log is refused just when a second heading begins with temperature" {
 }
 
 test "a log with numbered probes alone is told that it lacks the heading" {
-  expect problem("batch,time,temperature 1,temperature 2\nsoup,2027-01-05T14:00Z,70,90\n")
+  expect problem_with("batch,time,temperature 1,temperature 2\nsoup,2027-01-05T14:00Z,70,90\n")
     == "the first row has no heading called temperature"
 }
 
@@ -227,15 +223,12 @@ test "a time that can't be kept exactly is refused" {
 }
 
 test "a bad row is refused, and not skipped" {
-  expect parse("{heading},2027-01-05T14:00Z,70\n", none, -100, 500) fails BadInput {
+  expect parse_log("{heading},2027-01-05T14:00Z,70\n") fails BadInput {
     line: some(2),
     message: "the batch has no name",
   }
 
-  expect parse("{heading}\nsoup,2027-01-05T14:00Z,\n", none, -100, 500) fails BadInput {
-    line: some(3),
-    ..,
-  }
+  expect parse_log("{heading}\nsoup,2027-01-05T14:00Z,\n") fails BadInput { line: some(3), .. }
 }
 
 // To CSV, two ditto marks are one quoted cell, and the row between them is its text.
@@ -245,7 +238,7 @@ test "stray quotes can't hide a reading" {
     "by,batch,time,temperature\n\",soup,2027-01-05T15:00Z,90\r\n\",soup,2027-01-05T17:00Z,70\n",
     "batch,time,temperature\n\",2027-01-05T15:00Z,90\n\",2027-01-05T17:00Z,70\n",
   )
-  expect parse(log, none, -100, 500) fails BadInput {
+  expect parse_log(log) fails BadInput {
     line: some(2),
     message: "a cell has a line break or a stray quote",
   }
@@ -253,29 +246,29 @@ test "stray quotes can't hide a reading" {
 
 test "a stray quote among the headings can't hide a reading" {
   log = "batch,time,temperature,\"\nsoup,2027-01-05T15:00Z,90,\"\nsoup,2027-01-05T17:00Z,70,\n"
-  expect parse(log, none, -100, 500) fails BadInput { line: some(1), .. }
+  expect parse_log(log) fails BadInput { line: some(1), .. }
 }
 
 test "stray quotes can't hide a reading whose row leaves off its last cells" {
   log = "batch,time,temperature,note,by\n"
     + "soup,2027-01-05T15:00Z,40,,\"\n"
     + "soup,2027-01-05T17:00Z,90,\"\n"
-  expect parse(log, none, -100, 500) fails BadInput { line: some(2), .. }
+  expect parse_log(log) fails BadInput { line: some(2), .. }
 }
 
 test "stray quotes can't hide a reading after a line that ends in CR alone" {
   log = "batch,time,temperature,by\nsoup,2027-01-05T15:00Z,40,\"\rsoup,2027-01-05T17:00Z,90,\"\n"
-  expect parse(log, none, -100, 500) fails BadInput { line: some(2), .. }
+  expect parse_log(log) fails BadInput { line: some(2), .. }
 }
 
 test "a row that stops at a stray quote can't take a later row's temperature" {
   log = "batch,time,note,temperature\nsoup,2027-01-05T15:00Z,\"\nsoup,2027-01-05T19:00Z,\",40\n"
-  expect parse(log, none, -100, 500) fails BadInput { line: some(2), .. }
+  expect parse_log(log) fails BadInput { line: some(2), .. }
 }
 
 test "a row that stops at a stray quote can't take another batch's reading" {
   log = "batch,note,time,temperature\nrice,\"\nsoup,\",2027-01-05T15:30Z,69\n"
-  expect parse(log, none, -100, 500) fails BadInput { line: some(2), .. }
+  expect parse_log(log) fails BadInput { line: some(2), .. }
 }
 
 fn with_note(note: Str) -> Text {
@@ -284,24 +277,21 @@ fn with_note(note: Str) -> Text {
 
 test "a note may have commas and doubled quotes, and be of any length" {
   note = each("iced, stirred, split, covered", "pans 1, 2", `the 2"" pans`, "x".repeat(2_000_000))
-  expect problem(with_note("\"{note}\"")) == "accepted"
+  expect problem_with(with_note("\"{note}\"")) == "accepted"
 }
 
 test "a note has to fit on one line" {
   note = each("stirred\nand iced", "iced, stirred,\nand covered", "2 pans,\nshelf 3", "iced\r")
-  expect problem(with_note("\"{note}\"")) == "a cell has a line break or a stray quote"
+  expect problem_with(with_note("\"{note}\"")) == "a cell has a line break or a stray quote"
 }
 
 test "a quote that's never closed is refused, and so is a CR outside quotes" {
-  expect problem(with_note("\"iced")) == "a cell has a line break or a stray quote"
-  expect problem(with_note("iced\rand stirred"))
+  expect problem_with(with_note("\"iced")) == "a cell has a line break or a stray quote"
+  expect problem_with(with_note("iced\rand stirred"))
     == "a cell has a line break or a stray quote: a CR isn't followed by an LF"
 }
 
 test "a log without readings is refused" {
-  expect problem(",,\n \n") == "the first row has no heading called batch"
-  expect parse(heading, none, -100, 500) fails BadInput {
-    line: none,
-    message: "there are no readings",
-  }
+  expect problem_with(",,\n \n") == "the first row has no heading called batch"
+  expect parse_log(heading) fails BadInput { line: none, message: "there are no readings" }
 }

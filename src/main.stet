@@ -11,6 +11,7 @@ import ./heating { Cooking, Reheats }
 import ./history { History, follow }
 import ./limits { Limits }
 import ./log_file { Batch, has_distinct_names, has_no_hot_gap }
+import ./probe { ProbeRange }
 import ./report { Form }
 import ./sheet { BadInput }
 import ./stages_file
@@ -100,8 +101,9 @@ fn load_inputs(options: Options) -> (Limits, List<Batch>) {
   }
 
   limits = Limits { stages, max_gap: options.max_gap, cooking }
+  believed = ProbeRange { coldest: options.coldest, hottest: options.hottest }
   batches = load(options.log, text => {
-    parsed = log_file.parse(text, kitchen, options.coldest, options.hottest)
+    parsed = log_file.parse(text, kitchen, believed)
     for batch in parsed { log_file.refuse_hot_gap(batch, limits, options.max_hot_gap) }
     parsed
   })

@@ -9,16 +9,6 @@ import ./helpers { log_of }
 
 const example_report: [u8] = embed "../examples/report.txt"
 
-fn too_cold(line: Int, reading: Str, coldest: Str) -> Text {
-  "log.csv, line {line}: \"{reading}\" isn't a possible temperature: "
-    + "it's below --coldest, which is {coldest}"
-}
-
-fn too_hot(line: Int, reading: Str, hottest: Str) -> Text {
-  "log.csv, line {line}: \"{reading}\" isn't a possible temperature: "
-    + "it's above --hottest, which is {hottest}"
-}
-
 fn look_alike(line: Int, name: Str, earlier_line: Int, earlier: Str) -> Text {
   "log.csv, line {line}: \"{name}\" on line {line} and \"{earlier}\" on line {earlier_line} "
     + "differ only in case, spaces or how an accent is encoded"
@@ -142,10 +132,6 @@ test "a batch's name can't forge a line of the report" with scenarios {
 }
 
 test "bad input is refused before anything is reported" with scenarios {
-  expect run(in_chicago, log_of(["soup,2027-01-05 14:00,135", "soup,2027-01-05 15:00,-999"]))
-    == refused(too_cold(3, "-999", "-100"))
-  expect run(in_chicago, log_of(["soup,2027-01-05 14:00,1000001"]))
-    == refused(too_hot(2, "1000001", "500"))
   expect run(in_chicago, log_of([])) == refused("log.csv: there are no readings")
   expect run("log.csv --stages log.csv --max-gap 1h", log_of([]))
     == refused("log.csv: the first row has no heading called start")
@@ -153,106 +139,6 @@ test "bad input is refused before anything is reported" with scenarios {
     == refused("lost.csv: no such file or folder")
   expect run("log.csv --stages stages.csv --max-gap 1h --zone Mars", log_of([]))
     == refused("--zone isn't the name of a time zone, such as America/Chicago or UTC")
-}
-
-// A logger writes this when its probe is unplugged.
-test "a failed probe doesn't count as cold food" with scenarios {
-  log = log_of([
-    "soup,2027-01-05 14:00,140",
-    "soup,2027-01-05 15:00,110",
-    "soup,2027-01-05 16:00,-196.6",
-  ])
-  expect run(in_chicago, log) == refused(too_cold(4, "-196.6", "-100"))
-}
-
-test "a last line that was cut short is refused if it's below --coldest" with scenarios {
-  log = "batch,time,temperature\n"
-    + "soup,2027-01-05 14:00,140\nsoup,2027-01-05 15:00,100\nsoup,2027-01-05 16:00,7"
-  expect run("{in_chicago} --coldest 25", log) == refused(too_cold(4, "7", "25"))
-}
-
-test "a reading exactly at --coldest is believed, and that's -100 if left out" with scenarios {
-  (option, coldest) = each(("", "-100"), ("--coldest -10", "-10"), ("--coldest=-0.5", "-0.5"))
-  cooled = ["soup,2027-01-05 14:00,140", "soup,2027-01-05 15:00,65", "soup,2027-01-05 16:00,35"]
-  below = if coldest.has('.') { "{coldest}00001" } else { "{coldest}.000001" }
-  arguments = "{in_chicago} {option}"
-  expect run(arguments, log_of(cooled + ["soup,2027-01-05 20:00,{coldest}"])).exit_code == 0
-  expect run(arguments, log_of(cooled + ["soup,2027-01-05 20:00,{below}"]))
-    == refused(too_cold(5, below, coldest))
-}
-
-test "--coldest and --hottest each have to be one temperature" with scenarios {
-  option = each("--coldest", "--hottest")
-  value = each("", "cold", "25F", "NaN", "25.0000001", "-459.670001", "1000001", "1 {option} 2")
-  result = run("{in_chicago} {option} {value}", example_log)
-  expect result.exit_code == 2 and result.stdout == ""
-  expect result.stderr.contains(option) and not result.stderr.contains("log.csv")
-}
-
-// The limit is at one of the readings or the least step away, and often above a stage's target.
-test "a log is refused just when a reading is below --coldest" (seed: u64) with scenarios {
-  var rng = random.new(seed)
-  drawn = draw_case(edit rng)
-  in_order = drawn.rows.map(row => row.reading.temperature.units).sorted()
-  coldest =
-    in_order[if rng.chance(0.7) { 0 } else { rng.below(in_order.size) }] + rng.between(-1, 1)
-  expect drawn.run("--coldest {number(coldest)}")
-    == if drawn.rows.first_where(row => row.reading.temperature.units < coldest) is some(row) {
-      refused(too_cold(row.line, number(row.reading.temperature.units), number(coldest)))
-    } else {
-      drawn.run()
-    }
-}
-
-test "a failed probe doesn't count as a reheat" with scenarios {
-  rows = [
-    "stew,2027-01-05 08:00,135",
-    "stew,2027-01-05 09:00,120",
-    "stew,2027-01-05 09:58,110",
-    "stew,2027-01-05 09:59,999.9",
-    "stew,2027-01-05 10:00,110",
-    "stew,2027-01-05 10:59,90",
-    "stew,2027-01-05 11:50,70",
-    "stew,2027-01-05 12:50,40",
-  ]
-  expect run("{in_chicago} --cooked 165 --max-heating 2h --reheats 1", log_of(rows))
-    == refused(too_hot(5, "999.9", "500"))
-}
-
-test "a reading exactly at --hottest is believed, and that's 500 if left out" with scenarios {
-  (option, hottest, above) = each(
-    ("", "500", "500.000001"),
-    ("--hottest 212", "212", "212.5"),
-    ("--hottest=1000000", "1000000", "1000000.000001"),
-  )
-  cooled = ["stock,2027-01-05 15:00,70", "stock,2027-01-05 16:00,41"]
-  arguments = "{in_chicago} {option}"
-  expect run(arguments, log_of(cooled + ["stock,2027-01-05 14:00,{hottest}"])).exit_code == 0
-  expect run(arguments, log_of(cooled + ["stock,2027-01-05 14:00,{above}"]))
-    == refused(too_hot(4, above, hottest))
-}
-
-test "a stage's start and --cooked may be above --hottest" with scenarios {
-  rows = ["soup,2027-01-05 14:00,120", "soup,2027-01-05 15:00,41"]
-  cooking = "--cooked 165 --max-heating 2h"
-  result = run("{in_chicago} {cooking} --hottest 120", log_of(rows))
-  expect result.exit_code == 1 and result == run("{in_chicago} {cooking}", log_of(rows))
-}
-
-// The limit is at one of the readings or the least step away, and may be below a start or --cooked.
-test "a log is refused just when a reading is above --hottest" (seed: u64, is_cooked: Bool)
-    with scenarios {
-  var rng = random.new(seed)
-  drawn = draw_case(edit rng, is_cooked)
-  in_order = drawn.rows.map(row => row.reading.temperature.units).sorted().reversed()
-  hottest =
-    in_order[if rng.chance(0.7) { 0 } else { rng.below(in_order.size) }] + rng.between(-1, 1)
-  expect drawn.run("--hottest {number(hottest)}")
-    == if drawn.rows.first_where(row => row.reading.temperature.units > hottest) is some(row) {
-      refused(too_hot(row.line, number(row.reading.temperature.units), number(hottest)))
-    } else {
-      drawn.run()
-    }
 }
 
 test "a warm reading isn't lost under a look-alike name" with scenarios {

@@ -1,13 +1,13 @@
 import random
 import tzdata
 import ./drawn { draw_limits, draw_readings }
+import ./helpers { parse_log }
 import ./history { follow }
 import ./limits { Limits, Stage }
-import ./log_file
 
 fn timeline_of(rows: [Str]) -> Text {
   log = "batch,time,temperature\n" + rows.map(row => "soup,{row}\n").join("")
-  entries = log_file.parse(log, none, -100, 500)[0].entries
+  entries = parse_log(log)[0].entries
   limits = Limits { stages: [Stage { start: 135, target: 70, allowed: 2h }], max_gap: 30m }
   table_of(entries, follow(entries.map(entry => entry.reading), limits))
 }
@@ -99,7 +99,7 @@ test "a reading is listed at the time that was written, or else refused for its 
   is_foreign = offset == "-06:00" and (place != "America/Chicago" or date < "1883")
   kitchen = if is_foreign { none } else { tzdata.load(place) }
   log = "batch,time,temperature\nsoup,{written}{offset},70\n"
-  batches = log_file.parse(log, kitchen, -100, 500) catch e {
+  batches = parse_log(log, kitchen) catch e {
     expect date is "0000-01-01" | "9999-12-31"
     expect e.message.ends_with("is outside the years 0 to 9999")
     return
