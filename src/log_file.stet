@@ -3,14 +3,11 @@ import unicode
 import zone { OffsetSeconds, Zone }
 import ./curve { Curve, Reading }
 import ./limits { Limits, Stage }
+import ./log_times { parse_time }
 import ./probe { ProbeRange, parse_temperature }
 import ./sheet { BadInput, Cell, Sheet }
 import ./units { Time }
 import ./wording { degrees, length }
-
-// The report can't show a moment outside these.
-const year_0 = Moment.from_seconds(-62_167_219_200)
-const year_10000 = Moment.from_seconds(253_402_300_800)
 
 // A reading, with what the report needs to show it as it was logged.
 pub data Entry { reading: Reading, line: Int, utc_offset: OffsetSeconds }
@@ -47,8 +44,8 @@ fn name_key(name: Str) -> Text {
 // `is_space` leaves out the two spaces that have no width.
 fn is_any_space(char: Char) -> Bool { char.is_space() or char is '\u{200b}' | '\u{feff}' }
 
-// Batches come in the order of their first rows. `kitchen` is the zone of times with no offset.
-pub fn parse(text: Str, kitchen: Zone?, believed: ProbeRange) -> List<Batch> {
+// Batches come in the order of their first rows.
+pub fn parse(text: Str, local_zone: Zone?, believed: ProbeRange) -> List<Batch> {
   claim if succeeds {
     every batch in result {
       every entry in batch.entries {
@@ -75,7 +72,7 @@ pub fn parse(text: Str, kitchen: Zone?, believed: ProbeRange) -> List<Batch> {
       fail BadInput { line: name.line, message: "the batch has no name" }
     }
 
-    (time, utc_offset) = parse_time(time_cell, kitchen)
+    (time, utc_offset) = parse_time(time_cell, local_zone)
     temperature = parse_temperature(temperature_cell, believed)
     reading = Reading { time, temperature }
     entries_by_name.get_or_insert(name.text, [])
@@ -158,52 +155,4 @@ fn first_line_at(batch: Batch, time: Time) -> Int {
   require batch.entries.any(entry => entry.reading.time == time)
 
   (batch.entries.first_where(entry => entry.reading.time == time) else never).line
-}
-
-// Returns the moment and its offset from UTC. It refuses what it would have to guess or round,
-// since a change of the clocks could hide an hour of cooling.
-fn parse_time(cell: Cell, kitchen: Zone?) -> (Time, OffsetSeconds) {
-  parsed = (if has_minutes(cell.text) { zone.parse_iso8601(cell.text) } else { none })
-    else fail cell.refusal("isn't a date and time, such as 2027-01-05 14:30")
-  if parsed.extra_nanos % 1000 != 0 { fail cell.refusal("is finer than a microsecond") }
-
-  if parsed.offset is some(seconds) {
-    moment = parsed.moment() else fail cell.refusal("is outside the years 0 to 9999")
-
-    // A range such as 07:00-07:30 is also a time with an offset, and only the zone can tell which.
-    if kitchen is some(local)
-        and has_minus_offset(cell.text)
-        and seconds != local.offset_at(moment).seconds {
-      fail cell.refusal(
-        "has a UTC offset that --zone didn't have then: if it's a range, give one time"
-      )
-    }
-
-    return (moment, seconds)
-  }
-
-  local = kitchen else fail cell.refusal(
-    "has no UTC offset, so name the kitchen's time zone, as in --zone America/Chicago"
-  )
-  match parsed.moment_in(local) {
-    :unique(moment) if year_0 <= moment < year_10000 => (moment, local.offset_at(moment).seconds)
-    :unique(_) => fail cell.refusal("is outside the years 0 to 9999")
-    :ambiguous(first, second) => {
-      choices = "{local.format("%:z", first)} or {local.format("%:z", second)}"
-      fail cell.refusal("came twice as the clocks went back, so add {choices} to it")
-    }
-    :skipped(_, _) => fail cell.refusal("was skipped as the clocks went forward")
-  }
-}
-
-// ISO 8601 lets a time leave out its minutes or its hours, which would be read as zero.
-fn has_minutes(cell: Str) -> Bool {
-  cell.get(10) is some('T' | 't' | ' ') and cell.get(13) is some(':')
-}
-
-// This looks at the text, since -00:00 is parsed just as Z is. The date has hyphens too, and so may
-// a tag such as [u-ca=iso8601].
-fn has_minus_offset(cell: Str) -> Bool {
-  (untagged, _) = cell.cut('[')
-  untagged.cut(':') is (_, some(after_hour)) and after_hour.has('-')
 }

@@ -1,18 +1,7 @@
 import random { Rng }
-import time
-import tzdata
 import ./helpers { parse_log, problem_with }
 
 const heading = "batch,time,temperature\n"
-
-fn chicago() -> Zone { tzdata.load("America/Chicago") else panic("that's a zone") }
-
-// The time in UTC and its offset in minutes, or else what's wrong with it.
-fn time_of(cell: Str, kitchen: Zone? = none) -> Text {
-  batches = parse_log("{heading}soup,{cell},70\n", kitchen) catch e { return e.message }
-  entry = batches[0].entries[0]
-  "{time.format(entry.reading.time)} {entry.utc_offset / 60}"
-}
 
 test "rows are gathered by the name of their batch, which is kept as typed" {
   rows = ["purée", "Rice 1", " purée ", "puree"].map(name => "{name},2027-01-05T14:00Z,70")
@@ -134,92 +123,6 @@ test "a log is refused just when a second heading begins with temperature" {
 test "a log with numbered probes alone is told that it lacks the heading" {
   expect problem_with("batch,time,temperature 1,temperature 2\nsoup,2027-01-05T14:00Z,70,90\n")
     == "the first row has no heading called temperature"
-}
-
-test "Z or an offset with a plus sign is used, whatever the zone" {
-  kitchen = if each(true, false) { some(chicago()) } else { none }
-  expect time_of("2027-01-05T14:00:05.25+05:30", kitchen) == "2027-01-05T08:30:05.250Z 330"
-  expect time_of("2027-01-05 14:00:00.000001Z", kitchen) == "2027-01-05T14:00:00.000001Z 0"
-}
-
-// A zone's offset in minutes, before and after its clocks change.
-data Change { zone: Text, at: Text, before: Int, after: Int }
-
-const changes: List<Change> = [
-  Change { zone: "America/Chicago", at: "2027-03-14T08:00:00Z", before: -360, after: -300 },
-  Change { zone: "America/Chicago", at: "2027-11-07T07:00:00Z", before: -300, after: -360 },
-  Change { zone: "America/St_Johns", at: "2027-11-07T04:30:00Z", before: -150, after: -210 },
-  Change { zone: "Europe/London", at: "2027-10-31T01:00:00Z", before: 60, after: 0 },
-  Change { zone: "Australia/Sydney", at: "2027-04-03T16:00:00Z", before: 660, after: 600 },
-]
-
-// The ways to write an offset's size. A tag may follow, and its hyphens aren't signs.
-fn spellings(minutes: Int) -> List<Text> {
-  hours = (minutes / 60).zero_pad(2)
-  rest = (minutes % 60).zero_pad(2)
-  var all: List<Text> = ["{hours}:{rest}", "{hours}{rest}", "{hours}:{rest}[u-ca=iso8601]"]
-  if minutes % 60 == 0 { all.push(hours) }
-  all
-}
-
-// That includes -00:00, as in the range 23:30-00:00.
-test "an offset is refused just when it has a minus sign and --zone had another at that moment" {
-  change = changes[each(0..changes.size)]
-  since_change = each(-1h, -1us, 0s, 1h)
-  sign = each("-", " -", "+")
-  kitchen = tzdata.load(change.zone) else panic("that's a zone")
-  moment = (time.parse(change.at) else panic("that's a time")) + since_change
-  real = if since_change < 0s { change.before } else { change.after }
-  for size in 0..24 * 60 by 30 {
-    minutes = if sign == "+" { size } else { -size }
-    for spelling in spellings(size) {
-      cell = "{zone.format("%F %T%.f", moment + minutes * 1m)}{sign}{spelling}"
-      as_written = "{time.format(moment)} {minutes}"
-      expect time_of(cell) == as_written
-      expect time_of(cell, kitchen)
-        == if sign == "+" or minutes == real {
-          as_written
-        } else {
-          "\"{cell}\" has a UTC offset that --zone didn't have then: if it's a range, give one time"
-        }
-    }
-  }
-}
-
-test "a local time needs a zone" {
-  expect time_of("2027-01-05 14:00", chicago()) == "2027-01-05T20:00:00.000Z -360"
-  expect time_of("2027-07-05 14:00:00.000001", chicago()) == "2027-07-05T19:00:00.000001Z -300"
-  expect time_of("2027-01-05 14:00").ends_with("as in --zone America/Chicago")
-}
-
-test "a local time that the clocks repeated or skipped is refused" {
-  expect time_of("2026-11-01 01:30", chicago())
-    == `"2026-11-01 01:30" came twice as the clocks went back, so add -05:00 or -06:00 to it`
-  expect time_of("2026-11-01 01:30-06:00", chicago()) == "2026-11-01T07:30:00.000Z -360"
-  expect time_of("2027-03-14 02:30", chicago())
-    == `"2027-03-14 02:30" was skipped as the clocks went forward`
-}
-
-test "a time needs a real date, an hour and minutes" {
-  cell = each(
-    "",
-    "14:30",
-    "2027-01-05",
-    "2027-01-05T14",
-    "2027-01-05T14+01:00",
-    "2027-01-05+01:00",
-    "2027-02-30 14:00",
-    "2027-01-05 2:30",
-    "2027-01-05 02:30 PM",
-    "2027-01-05 02:30 EST",
-    "1/5/2027 14:30",
-  )
-  expect time_of(cell, chicago()) == "\"{cell}\" isn't a date and time, such as 2027-01-05 14:30"
-}
-
-test "a time that can't be kept exactly is refused" {
-  expect time_of("2027-01-05T14:00:00.0000001Z").ends_with("is finer than a microsecond")
-  expect time_of("0000-01-01T00:00+01:00").ends_with("is outside the years 0 to 9999")
 }
 
 test "a bad row is refused, and not skipped" {

@@ -91,7 +91,7 @@ fn read_cooking(options: Options) -> Cooking? {
 
 fn load_inputs(options: Options) -> (Limits, List<Batch>) {
   cooking = read_cooking(options)
-  kitchen = if options.zone is some(name) { some(load_zone(name)) } else { none }
+  local_zone = if options.zone is some(name) { some(load_zone(name)) } else { none }
   stages = load(options.stages, stages_file.parse)
   if cooking is some(rules)
       and stages.first_where(stage => stage.start >= rules.cooked) is some(stage) {
@@ -103,7 +103,7 @@ fn load_inputs(options: Options) -> (Limits, List<Batch>) {
   limits = Limits { stages, max_gap: options.max_gap, cooking }
   believed = ProbeRange { coldest: options.coldest, hottest: options.hottest }
   batches = load(options.log, text => {
-    parsed = log_file.parse(text, kitchen, believed)
+    parsed = log_file.parse(text, local_zone, believed)
     for batch in parsed { log_file.refuse_hot_gap(batch, limits, options.max_hot_gap) }
     parsed
   })

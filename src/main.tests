@@ -63,34 +63,12 @@ test "some drawn files pass as a whole, and some fail" with scenarios {
   expect exit_codes.has(0) and exit_codes.has(1)
 }
 
-test "the hour that's gained when the clocks go back counts" with scenarios {
-  result = run(in_chicago, log_of(["soup,2026-11-01 00:59,135", "soup,2026-11-01 02:00,41"]))
-  expect result.exit_code == 1
-
-  // The readings are 121 minutes apart, and the first stage is 65 of their 94 degrees.
-  expect result.stdout.contains("70  1h 23m 41s  2h       gap too wide\n")
-}
-
 // In New York these readings are 2h 45m apart, but EST's clocks never go back.
 test "a zone's abbreviation can't hide the hour that's gained" with scenarios {
   log = "batch,time,temperature\nsoup,2026-11-01 00:30,135\nsoup,2026-11-01 02:15,41\n"
   expect run("log.csv --stages stages.csv --max-gap 2h --zone EST", log) == refused(
     "places that use EST change their clocks differently, "
       + "so give --zone a place, such as America/Chicago, or UTC"
-  )
-}
-
-// From either 07:00 or 07:30, the first stage is too slow.
-test "a range of times isn't read as a UTC offset" with scenarios {
-  log = log_of([
-    "rice,2027-01-05 07:00-07:30,135",
-    "rice,2027-01-05 08:45,100",
-    "rice,2027-01-05 09:45,70",
-    "rice,2027-01-05 10:45,40",
-  ])
-  expect run(in_chicago, log) == refused(
-    `log.csv, line 2: "2027-01-05 07:00-07:30" has a UTC offset that --zone didn't have then: `
-      + "if it's a range, give one time"
   )
 }
 
@@ -305,12 +283,6 @@ test "the most distant times and temperatures are audited" with scenarios {
   expect result.stdout.contains("no reading for 87658199h 59m 59.999999s\n")
 }
 
-// Some loggers write this date when they have none.
-test "a local time that's past the year 9999 in UTC is refused" with scenarios {
-  expect run(in_chicago, log_of(["soup,9999-12-31 23:59,70"]))
-    == refused(`log.csv, line 2: "9999-12-31 23:59" is outside the years 0 to 9999`)
-}
-
 test "files from a spreadsheet are read, with their columns and rows in any order" with scenarios {
   log = "\u{feff}Temperature,By,TIME,Batch\r\n"
     + "20,kp,2027-01-05 16:00,dal\r\n"
@@ -345,18 +317,6 @@ test "files from a spreadsheet are read, with their columns and rows in any orde
     """
   expect run("log.csv --stages stages.csv --max-gap 1h --zone Europe/Paris", log, stages)
     == reported(0, report)
-}
-
-test "a local time that came twice stops the audit" with scenarios {
-  log = log_of([
-    "rice,2027-11-07 00:30,135",
-    "rice,2027-11-07 01:30,100",
-    "rice,2027-11-07 02:00,41",
-  ])
-  expect run(in_chicago, log) == refused(
-    `log.csv, line 3: "2027-11-07 01:30" came twice as the clocks went back, `
-      + "so add -05:00 or -06:00 to it"
-  )
 }
 
 test "a bad row is refused before look-alike names, and those before a hot gap" with scenarios {

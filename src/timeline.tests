@@ -97,9 +97,9 @@ test "a reading is listed at the time that was written, or else refused for its 
 
   // A zone that didn't have -06:00 refuses it, and Chicago first had it in 1883.
   is_foreign = offset == "-06:00" and (place != "America/Chicago" or date < "1883")
-  kitchen = if is_foreign { none } else { tzdata.load(place) }
+  local_zone = if is_foreign { none } else { tzdata.load(place) }
   log = "batch,time,temperature\nsoup,{written}{offset},70\n"
-  batches = parse_log(log, kitchen) catch e {
+  batches = parse_log(log, local_zone) catch e {
     expect date is "0000-01-01" | "9999-12-31"
     expect e.message.ends_with("is outside the years 0 to 9999")
     return
