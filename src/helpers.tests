@@ -1,11 +1,12 @@
 // Small builders that the tests of several modules share.
 import random { Rng }
 import zone { Zone }
+import ./batch { Batch }
 import ./curve { Reading }
 import ./gaps { Gap }
 import ./heating { Cooking, Reheats }
 import ./limits { Limits, Stage }
-import ./log_file { Batch }
+import ./log_file
 import ./probe { ProbeRange }
 import ./units { Temperature }
 

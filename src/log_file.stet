@@ -1,6 +1,7 @@
 // Reads the temperature log, from a CSV file with the columns batch, time and temperature.
-import unicode
-import zone { OffsetSeconds, Zone }
+import zone { Zone }
+import ./batch { Batch, Entry }
+import ./batch_names { has_distinct_names, refuse_look_alikes }
 import ./curve { Curve, Reading }
 import ./limits { Limits, Stage }
 import ./log_times { parse_time }
@@ -8,17 +9,6 @@ import ./probe { ProbeRange, parse_temperature }
 import ./sheet { BadInput, Cell, Sheet }
 import ./units { Time }
 import ./wording { degrees, length }
-
-// A reading, with what the report needs to show it as it was logged.
-pub data Entry { reading: Reading, line: Int, utc_offset: OffsetSeconds }
-
-pub data Batch { name: Text, entries: List<Entry> } where entries.size > 0
-
-pub spec fn has_distinct_names(batches: [Batch]) -> Bool {
-  every j in 0..batches.size {
-    every i in 0..j { name_key(batches[i].name) != name_key(batches[j].name) }
-  }
-}
 
 // Where two times are more than `max_gap` apart, either something was logged between them, or a
 // reading at one of them is down to a stage's start.
@@ -35,14 +25,6 @@ pub spec fn has_no_hot_gap(batch: Batch, stages: [Stage], max_gap: Duration) -> 
     }
   }
 }
-
-// What's left of a name once case, spaces and the encoding of accents are set aside.
-fn name_key(name: Str) -> Text {
-  unicode.name_key(unicode.split_where(name, is_any_space).join(""))
-}
-
-// `is_space` leaves out the two spaces that have no width.
-fn is_any_space(char: Char) -> Bool { char.is_space() or char is '\u{200b}' | '\u{feff}' }
 
 // Batches come in the order of their first rows.
 pub fn parse(text: Str, local_zone: Zone?, believed: ProbeRange) -> List<Batch> {
@@ -100,32 +82,6 @@ fn refuse_second_probe(headings: [Cell]) {
     }
   }
 }
-
-// One pot under two names would be audited twice, each time without some of its readings.
-fn refuse_look_alikes(batches: [Batch]) {
-  claim succeeds == has_distinct_names(batches)
-
-  var position_by_key = Map<Text, Size>()
-  for at, batch in batches {
-    // No names have clashed so far, and the map has just their keys.
-    invariant has_distinct_names(batches[..at])
-    invariant every i in 0..at { position_by_key.has(name_key(batches[i].name)) }
-    invariant every key, i in position_by_key { i < at and name_key(batches[i].name) == key }
-
-    key = name_key(batch.name)
-    if position_by_key.get(key) is some(earlier) {
-      fail BadInput {
-        line: batch.entries[0].line,
-        message: "{first_use(batch)} and {first_use(batches[earlier])} "
-          + "differ only in case, spaces or how an accent is encoded",
-      }
-    }
-
-    position_by_key[key] = at
-  }
-}
-
-fn first_use(batch: Batch) -> Text { "\"{batch.name}\" on line {batch.entries[0].line}" }
 
 // Gaps in hot holding fail nothing, so a pot whose logger stopped would pass on the readings of the
 // next pot with its name.

@@ -10,57 +10,6 @@ test "rows are gathered by the name of their batch, which is kept as typed" {
     == ["purée [2, 4]", "Rice 1 [3]", "puree [5]"]
 }
 
-// Each row is one letter, in the ways that it can be typed.
-const letters: List<List<Text>> = [
-  ["e", "E"],
-  ["é", "É", "e\u{301}", "E\u{301}"],
-  ["è", "È", "e\u{300}"],
-  ["ệ", "Ệ", "ê\u{323}", "e\u{323}\u{302}", "E\u{302}\u{323}"],
-  ["σ", "ς", "Σ"],
-  ["ß", "ẞ", "ss", "SS", "s S"],
-  ["2"],
-  ["²"],
-  ["-"],
-]
-
-const spaces: List<Text> = [" ", "  ", "\t", "\u{a0}", "\u{3000}", "\u{200b}", "\u{feff}"]
-
-// `word` has the name's letters, as rows of `letters`.
-data Name { word: List<Int>, typed: Text }
-
-fn draw_name(edit rng: Rng) -> Name {
-  word = List.filled_by(rng.between(1, 2), _ => rng.below(letters.size))
-  var typed = ""
-  for at, letter in word {
-    if at > 0 and rng.chance(0.5) { typed.add(spaces[rng.below(spaces.size)]) }
-    typed.add(letters[letter][rng.below(letters[letter].size)])
-  }
-
-  Name { word, typed }
-}
-
-test "a log is refused just when one name is typed in two ways" {
-  var rng = random.new(1), refused = 0
-  for _ in 0..10_000 {
-    names = List.filled_by(rng.between(2, 12), _ => draw_name(edit rng))
-    rows = names.map(name => "{" ".repeat(rng.below(2))}{name.typed},2027-01-05T14:00Z,70\n")
-    var expected = "accepted"
-    for at, name in names {
-      first = names.find_where(other => other.word == name.word) else panic("it's one of them")
-      if names[first].typed != name.typed {
-        expected = "\"{name.typed}\" on line {at + 2} and \"{names[first].typed}\" on line "
-          + "{first + 2} differ only in case, spaces or how an accent is encoded"
-        refused += 1
-        break
-      }
-    }
-
-    expect (rows, problem_with(heading + rows.join(""))) == (rows, expected)
-  }
-
-  expect 2000 <= refused <= 8000
-}
-
 fn in_any_case(edit rng: Rng, word: Str) -> Text {
   var typed = ""
   for char in word.chars {

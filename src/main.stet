@@ -7,10 +7,12 @@ import system
 import tzdata
 import zone { Zone }
 import ./audit { Verdict }
+import ./batch { Batch }
+import ./batch_names { has_distinct_names }
 import ./heating { Cooking, Reheats }
 import ./history { History, follow }
 import ./limits { Limits }
-import ./log_file { Batch, has_distinct_names, has_no_hot_gap }
+import ./log_file { has_no_hot_gap }
 import ./probe { ProbeRange }
 import ./report { Form }
 import ./sheet { BadInput }

@@ -9,11 +9,6 @@ import ./helpers { log_of }
 
 const example_report: [u8] = embed "../examples/report.txt"
 
-fn look_alike(line: Int, name: Str, earlier_line: Int, earlier: Str) -> Text {
-  "log.csv, line {line}: \"{name}\" on line {line} and \"{earlier}\" on line {earlier_line} "
-    + "differ only in case, spaces or how an accent is encoded"
-}
-
 fn second_probe(line: Int, heading: Str) -> Text {
   "log.csv, line {line}: \"{heading}\" looks like a second column of temperatures, "
     + "so give each reading its own row"
@@ -117,19 +112,6 @@ test "bad input is refused before anything is reported" with scenarios {
     == refused("lost.csv: no such file or folder")
   expect run("log.csv --stages stages.csv --max-gap 1h --zone Mars", log_of([]))
     == refused("--zone isn't the name of a time zone, such as America/Chicago or UTC")
-}
-
-test "a warm reading isn't lost under a look-alike name" with scenarios {
-  (name, other) =
-    each(("soup", "Soup"), ("Pot 1", "pot1"), ("purée", "PURÉE"), ("purée 1", "PURE\u{301}E1"))
-  log = log_of([
-    "{name},2027-01-05 14:00,140",
-    "{name},2027-01-05 15:00,68",
-    "{name},2027-01-05 16:00,50",
-    "{other},2027-01-05 16:30,90",
-    "{name},2027-01-05 17:00,40",
-  ])
-  expect run(in_chicago, log) == refused(look_alike(5, other, 2, name))
 }
 
 test "a second probe's warm readings aren't passed over" with scenarios {

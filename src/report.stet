@@ -2,10 +2,10 @@
 import printf
 import unicode
 import ./audit { StageResult, Verdict }
+import ./batch { Batch }
 import ./heating { Heating }
 import ./history { History }
 import ./limits { Limits }
-import ./log_file { Batch }
 import ./timeline
 import ./units { Temperature }
 import ./wording { degrees, length, whole_minutes }

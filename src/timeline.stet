@@ -2,9 +2,9 @@
 import unicode
 import zone
 import ./audit { StageResult }
+import ./batch { Entry }
 import ./gaps { Gap }
 import ./history { History }
-import ./log_file { Entry }
 import ./units { Temperature }
 import ./wording { degrees, length }
 
