@@ -6,7 +6,7 @@ import ./curve { Reading }
 import ./gaps { Gap }
 import ./heating { Cooking, Reheats }
 import ./limits { Limits, Stage }
-import ./log_file
+import ./log_file { LogRules }
 import ./probe { ProbeRange }
 import ./units { Temperature }
 
@@ -39,7 +39,8 @@ pub fn pick(edit rng: Rng, choices: [Str]) -> Text { choices[rng.below(choices.s
 
 // Reads a log as the command does when the optional limits are left out.
 pub fn parse_log(log: Str, local_zone: Zone? = none) -> List<Batch> {
-  log_file.parse(log, local_zone, ProbeRange { coldest: -100, hottest: 500 })
+  believed = ProbeRange { coldest: -100, hottest: 500 }
+  log_file.parse(log, LogRules { local_zone, believed, max_hot_gap: 4h }, two_stages())
 }
 
 pub fn problem_with(log: Str) -> Text {

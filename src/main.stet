@@ -11,8 +11,9 @@ import ./batch { Batch }
 import ./batch_names { has_distinct_names }
 import ./heating { Cooking, Reheats }
 import ./history { History, follow }
+import ./hot_gaps { has_no_hot_gap }
 import ./limits { Limits }
-import ./log_file { has_no_hot_gap }
+import ./log_file { LogRules }
 import ./probe { ProbeRange }
 import ./report { Form }
 import ./sheet { BadInput }
@@ -103,14 +104,13 @@ fn load_inputs(options: Options) -> (Limits, List<Batch>) {
   }
 
   limits = Limits { stages, max_gap: options.max_gap, cooking }
-  believed = ProbeRange { coldest: options.coldest, hottest: options.hottest }
-  batches = load(options.log, text => {
-    parsed = log_file.parse(text, local_zone, believed)
-    for batch in parsed { log_file.refuse_hot_gap(batch, limits, options.max_hot_gap) }
-    parsed
-  })
+  log_rules = LogRules {
+    local_zone,
+    believed: ProbeRange { coldest: options.coldest, hottest: options.hottest },
+    max_hot_gap: options.max_hot_gap,
+  }
 
-  (limits, batches)
+  (limits, load(options.log, text => log_file.parse(text, log_rules, limits)))
 }
 
 fn audit_batch(batch: Batch, limits: Limits) -> History {
