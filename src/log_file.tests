@@ -1,5 +1,7 @@
 import random { Rng }
-import ./helpers { parse_log, problem_with }
+import server/scenarios
+import ./command { in_chicago, in_utc, refused, reported, run }
+import ./helpers { log_of, parse_log, problem_with }
 
 const heading = "batch,time,temperature\n"
 
@@ -8,6 +10,61 @@ test "rows are gathered by the name of their batch, which is kept as typed" {
   batches = parse_log(heading + rows.join("\n"))
   expect batches.map(batch => "{batch.name} {batch.entries.map(entry => entry.line)}")
     == ["purée [2, 4]", "Rice 1 [3]", "puree [5]"]
+}
+
+test "honest notes, spaces around a name and names that differ by an accent are accepted"
+    with scenarios {
+  log = """
+    batch,time,temperature,note
+    purée,2027-01-05 14:00,140,"pans 1, 2"
+     purée ,2027-01-05 15:00,65,"the 2"" pans"
+    puree,2027-01-05 15:30,90,
+    purée,2027-01-05 16:00,35,
+
+    """
+  report = """
+    Cooling audit, allowing up to 1h between readings
+
+    Batch purée: PASS
+      Stage  Start  Target  Took  Allowed  Result
+          1    135      70  52m   2h       in time
+          2     70      41  52m   4h       in time
+
+      Line  Time                        Temperature  Note
+         2  2027-01-05 14:00:00 +00:00          140
+            2027-01-05 14:04:00 +00:00          135  stage 1 starts
+            2027-01-05 14:56:00 +00:00           70  stage 1 finishes
+            2027-01-05 14:56:00 +00:00           70  stage 2 starts
+         3  2027-01-05 15:00:00 +00:00           65
+            2027-01-05 15:48:00 +00:00           41  stage 2 finishes
+         5  2027-01-05 16:00:00 +00:00           35
+
+    Batch puree: FAIL (unproven)
+      Stage  Start  Target  Took       Allowed  Result
+          1    135      70  0s logged  2h       log begins below 135, log ends above 70
+          2     70      41  0s logged  4h       log never gets down to 70
+
+      Line  Time                        Temperature  Note
+         4  2027-01-05 15:30:00 +00:00           90
+
+    2 batches: 1 passed, 0 failed as too slow, 1 failed as unproven
+
+    """
+  expect run(in_utc, log) == reported(1, report)
+}
+
+test "a second probe's warm readings aren't passed over" with scenarios {
+  log = """
+    batch,time,temperature,Temperature 2
+    soup,2027-01-05 14:00,140,150
+    soup,2027-01-05 15:00,68,120
+    soup,2027-01-05 16:00,40,100
+
+    """
+  expect run(in_chicago, log) == refused(
+    `log.csv, line 1: "Temperature 2" looks like a second column of temperatures, `
+      + "so give each reading its own row"
+  )
 }
 
 fn in_any_case(edit rng: Rng, word: Str) -> Text {
@@ -83,67 +140,24 @@ test "a bad row is refused, and not skipped" {
   expect parse_log("{heading}\nsoup,2027-01-05T14:00Z,\n") fails BadInput { line: some(3), .. }
 }
 
-// To CSV, two ditto marks are one quoted cell, and the row between them is its text.
-test "stray quotes can't hide a reading" {
-  log = each(
-    "batch,time,temperature,by\nsoup,2027-01-05T15:00Z,70,\"\nsoup,2027-01-05T17:00Z,90,\"\n",
-    "by,batch,time,temperature\n\",soup,2027-01-05T15:00Z,90\r\n\",soup,2027-01-05T17:00Z,70\n",
-    "batch,time,temperature\n\",2027-01-05T15:00Z,90\n\",2027-01-05T17:00Z,70\n",
-  )
-  expect parse_log(log) fails BadInput {
-    line: some(2),
-    message: "a cell has a line break or a stray quote",
-  }
-}
-
-test "a stray quote among the headings can't hide a reading" {
-  log = "batch,time,temperature,\"\nsoup,2027-01-05T15:00Z,90,\"\nsoup,2027-01-05T17:00Z,70,\n"
-  expect parse_log(log) fails BadInput { line: some(1), .. }
-}
-
-test "stray quotes can't hide a reading whose row leaves off its last cells" {
-  log = "batch,time,temperature,note,by\n"
-    + "soup,2027-01-05T15:00Z,40,,\"\n"
-    + "soup,2027-01-05T17:00Z,90,\"\n"
-  expect parse_log(log) fails BadInput { line: some(2), .. }
-}
-
-test "stray quotes can't hide a reading after a line that ends in CR alone" {
-  log = "batch,time,temperature,by\nsoup,2027-01-05T15:00Z,40,\"\rsoup,2027-01-05T17:00Z,90,\"\n"
-  expect parse_log(log) fails BadInput { line: some(2), .. }
-}
-
-test "a row that stops at a stray quote can't take a later row's temperature" {
-  log = "batch,time,note,temperature\nsoup,2027-01-05T15:00Z,\"\nsoup,2027-01-05T19:00Z,\",40\n"
-  expect parse_log(log) fails BadInput { line: some(2), .. }
-}
-
-test "a row that stops at a stray quote can't take another batch's reading" {
-  log = "batch,note,time,temperature\nrice,\"\nsoup,\",2027-01-05T15:30Z,69\n"
-  expect parse_log(log) fails BadInput { line: some(2), .. }
-}
-
-fn with_note(note: Str) -> Text {
-  "batch,time,temperature,note\nsoup,2027-01-05T15:00Z,70,{note}\n"
-}
-
-test "a note may have commas and doubled quotes, and be of any length" {
-  note = each("iced, stirred, split, covered", "pans 1, 2", `the 2"" pans`, "x".repeat(2_000_000))
-  expect problem_with(with_note("\"{note}\"")) == "accepted"
-}
-
-test "a note has to fit on one line" {
-  note = each("stirred\nand iced", "iced, stirred,\nand covered", "2 pans,\nshelf 3", "iced\r")
-  expect problem_with(with_note("\"{note}\"")) == "a cell has a line break or a stray quote"
-}
-
-test "a quote that's never closed is refused, and so is a CR outside quotes" {
-  expect problem_with(with_note("\"iced")) == "a cell has a line break or a stray quote"
-  expect problem_with(with_note("iced\rand stirred"))
-    == "a cell has a line break or a stray quote: a CR isn't followed by an LF"
-}
-
 test "a log without readings is refused" {
   expect problem_with(",,\n \n") == "the first row has no heading called batch"
   expect parse_log(heading) fails BadInput { line: none, message: "there are no readings" }
+}
+
+test "a bad row is refused before look-alike names, and those before a hot gap" with scenarios {
+  rows = [
+    "rice,2027-01-05 08:00,170",
+    "rice,2027-01-05 14:00,150",
+    "rice,2027-01-05 15:00,70",
+    "rice,2027-01-05 16:00,41",
+    "Rice,2027-01-05 16:30,40",
+    "rice,2027-01-05 17:00,-999",
+  ]
+  expect run(in_utc, log_of(rows)).stderr.contains("below --coldest")
+  expect run(in_utc, log_of(rows[..5])) == refused(
+    `log.csv, line 6: "Rice" on line 6 and "rice" on line 2 `
+      + "differ only in case, spaces or how an accent is encoded"
+  )
+  expect run(in_utc, log_of(rows[..4])).stderr.contains("longer than --max-hot-gap")
 }

@@ -1,5 +1,6 @@
 import server/scenarios
-import ./command { in_chicago, in_utc, reported, run }
+import ./command { in_chicago, in_utc, refused, reported, run }
+import ./helpers { log_of }
 
 test "the last line counts each verdict in its own place" {
   expect summary([:unproven, :too_slow, :unproven, :pass, :too_slow, :unproven])
@@ -106,4 +107,18 @@ test "a crossing is shown in the offset of the reading before it" with scenarios
 
     """
   expect run(in_chicago, log) == reported(0, report)
+}
+
+test "a stage says which end of it the log misses" with scenarios {
+  result = run(in_chicago, log_of(["soup,2027-01-05 14:00,120", "soup,2027-01-05 14:30,90"]))
+  expect result.exit_code == 1
+  expect result.stdout.contains("30m logged  2h       log begins below 135, log ends above 70\n")
+  expect result.stdout.contains("0s logged   4h       log never gets down to 70\n")
+}
+
+test "a batch's name can't forge a line of the report" with scenarios {
+  expect run(in_chicago, log_of(["\"a: PASS\n\u{1b}[8m\",2027-01-05 14:00,120"]))
+    == refused("log.csv, line 2: a cell has a line break or a stray quote")
+  expect run(in_chicago, log_of(["a: PASS\u{b}\u{1b}[8m,2027-01-05 14:00,120"])).stdout
+    .contains("Batch a: PASS\u{fffd}\u{fffd}[8m: FAIL (unproven)\n")
 }

@@ -1,5 +1,7 @@
 import random { Rng }
-import ./helpers { pick }
+import server/scenarios
+import ./command { example_stages, in_chicago, in_utc, refused, reported, run }
+import ./helpers { log_of, parse_log, pick, problem_with }
 
 const wanted: List<Text> = ["batch", "time", "temperature"]
 
@@ -158,4 +160,173 @@ test "empty rows above the headings change nothing but line numbers" {
     text = pick(edit rng, ["", "\u{feff}"]) + above.join("") + below
     expect (text, outcome(text, skipped: above.size)) == (text, outcome(below))
   }
+}
+
+test "empty rows above the headings are passed over in both files, and their lines count"
+    with scenarios {
+  log = """
+    ,,,
+
+     ,{" "}
+    batch,time,temperature,cooler temperature
+    ham,2027-11-07 00:50,135,38
+    ham,2027-11-07 01:50-05:00,100,38
+    ham,2027-11-07 01:40-06:00,70,39
+    ham,2027-11-07 08:10Z,50,38
+    ham,2027-11-07 09:40+01:00,41,38
+
+    """
+  report = """
+    Cooling audit, allowing up to 1h between readings
+
+    Batch ham: PASS
+      Stage  Start  Target  Took    Allowed  Result
+          1    135      70  1h 50m  2h       in time
+          2     70      41  1h      4h       in time
+
+      Line  Time                        Temperature  Note
+         5  2027-11-07 00:50:00 -05:00          135
+            2027-11-07 00:50:00 -05:00          135  stage 1 starts
+         6  2027-11-07 01:50:00 -05:00          100
+         7  2027-11-07 01:40:00 -06:00           70
+            2027-11-07 01:40:00 -06:00           70  stage 1 finishes
+            2027-11-07 01:40:00 -06:00           70  stage 2 starts
+         8  2027-11-07 08:10:00 +00:00           50
+         9  2027-11-07 09:40:00 +01:00           41
+            2027-11-07 09:40:00 +01:00           41  stage 2 finishes
+
+    1 batch: 1 passed, 0 failed as too slow, 0 failed as unproven
+
+    """
+  stages = concat([",,\n", example_stages])
+  expect run(in_chicago, log, stages) == reported(0, report)
+}
+
+test "files from a spreadsheet are read, with their columns and rows in any order" with scenarios {
+  log = "\u{feff}Temperature,By,TIME,Batch\r\n"
+    + "20,kp,2027-01-05 16:00,dal\r\n"
+    + "60,kp,2027-01-05 14:00,dal\r\n"
+    + "18,kp,2027-01-05 15:00,dal\r\n"
+    + "24,kp,2027-01-05 15:30,dal\r\n"
+    + "9,kp,2027-01-05 17:00,dal\r\n"
+    + "4,kp,2027-01-05 18:00,dal\r\n"
+  stages = "Allowed,Target,Start\r\n2h,21,57\r\n4h,5,21\r\n"
+  report = """
+    Cooling audit, allowing up to 1h between readings
+
+    Batch dal: PASS
+      Stage  Start  Target  Took        Allowed  Result
+          1     57      21  1h 48m 13s  2h       in time
+          2     21       5  2h 52m 18s  4h       in time
+
+      Line  Time                        Temperature  Note
+         3  2027-01-05 14:00:00 +01:00           60
+            2027-01-05 14:04:17 +01:00           57  stage 1 starts
+            2027-01-05 14:55:42 +01:00           21  stage 2 starts
+         4  2027-01-05 15:00:00 +01:00           18
+         5  2027-01-05 15:30:00 +01:00           24  back above 21
+            2027-01-05 15:52:30 +01:00           21  stage 1 finishes
+         2  2027-01-05 16:00:00 +01:00           20
+         6  2027-01-05 17:00:00 +01:00            9
+            2027-01-05 17:48:00 +01:00            5  stage 2 finishes
+         7  2027-01-05 18:00:00 +01:00            4
+
+    1 batch: 1 passed, 0 failed as too slow, 0 failed as unproven
+
+    """
+  expect run("log.csv --stages stages.csv --max-gap 1h --zone Europe/Paris", log, stages)
+    == reported(0, report)
+}
+
+test "a decimal comma is refused, unless its row is one cell short" with scenarios {
+  log = "batch,time,temperature,note\nsoup,2027-01-05 15:00,135,\nsoup,2027-01-05 16:00,41,9"
+  expect run(in_utc, "{log},\n")
+    == refused("log.csv, line 3: a row has a different number of cells than the header")
+  expect run(in_utc, "{log}\n").exit_code == 0
+}
+
+test "a space beside a quoted cell is refused" with scenarios {
+  log = log_of([
+    "soup,2027-01-05 14:00,135",
+    ` "soup",2027-01-05 15:00,70`,
+    "soup,2027-01-05 16:00,41",
+  ])
+  expect run(in_utc, log) == refused("log.csv, line 3: an unquoted cell contains a quote")
+}
+
+test "stray quotes that join two rows are refused where the first begins" with scenarios {
+  log = """
+    batch,note,time,temperature
+    rice,,2027-01-05 14:00,140
+    rice,,2027-01-05 15:00,68
+    soup,,2027-01-05 14:00,140
+    soup,,2027-01-05 15:00,68
+    rice,"
+    soup,",2027-01-05 15:30,69
+    rice,,2027-01-05 16:00,40
+    soup,,2027-01-05 16:00,40
+
+    """
+  expect run(in_chicago, log)
+    == refused("log.csv, line 6: a cell has a line break or a stray quote")
+}
+
+// To CSV, two ditto marks are one quoted cell, and the row between them is its text.
+test "stray quotes can't hide a reading" {
+  log = each(
+    "batch,time,temperature,by\nsoup,2027-01-05T15:00Z,70,\"\nsoup,2027-01-05T17:00Z,90,\"\n",
+    "by,batch,time,temperature\n\",soup,2027-01-05T15:00Z,90\r\n\",soup,2027-01-05T17:00Z,70\n",
+    "batch,time,temperature\n\",2027-01-05T15:00Z,90\n\",2027-01-05T17:00Z,70\n",
+  )
+  expect parse_log(log) fails BadInput {
+    line: some(2),
+    message: "a cell has a line break or a stray quote",
+  }
+}
+
+test "a stray quote among the headings can't hide a reading" {
+  log = "batch,time,temperature,\"\nsoup,2027-01-05T15:00Z,90,\"\nsoup,2027-01-05T17:00Z,70,\n"
+  expect parse_log(log) fails BadInput { line: some(1), .. }
+}
+
+test "stray quotes can't hide a reading whose row leaves off its last cells" {
+  log = "batch,time,temperature,note,by\n"
+    + "soup,2027-01-05T15:00Z,40,,\"\n"
+    + "soup,2027-01-05T17:00Z,90,\"\n"
+  expect parse_log(log) fails BadInput { line: some(2), .. }
+}
+
+test "stray quotes can't hide a reading after a line that ends in CR alone" {
+  log = "batch,time,temperature,by\nsoup,2027-01-05T15:00Z,40,\"\rsoup,2027-01-05T17:00Z,90,\"\n"
+  expect parse_log(log) fails BadInput { line: some(2), .. }
+}
+
+test "a row that stops at a stray quote can't take a later row's temperature" {
+  log = "batch,time,note,temperature\nsoup,2027-01-05T15:00Z,\"\nsoup,2027-01-05T19:00Z,\",40\n"
+  expect parse_log(log) fails BadInput { line: some(2), .. }
+}
+
+test "a row that stops at a stray quote can't take another batch's reading" {
+  log = "batch,note,time,temperature\nrice,\"\nsoup,\",2027-01-05T15:30Z,69\n"
+  expect parse_log(log) fails BadInput { line: some(2), .. }
+}
+
+fn with_note(note: Str) -> Text {
+  "batch,time,temperature,note\nsoup,2027-01-05T15:00Z,70,{note}\n"
+}
+
+test "a note may have commas and doubled quotes, and be of any length" {
+  note = each("iced, stirred, split, covered", "pans 1, 2", `the 2"" pans`, "x".repeat(2_000_000))
+  expect problem_with(with_note("\"{note}\"")) == "accepted"
+}
+
+test "a note has to fit on one line" {
+  note = each("stirred\nand iced", "iced, stirred,\nand covered", "2 pans,\nshelf 3", "iced\r")
+  expect problem_with(with_note("\"{note}\"")) == "a cell has a line break or a stray quote"
+}
+
+test "a quote that's never closed is refused, and so is a CR outside quotes" {
+  expect problem_with(with_note("\"iced")) == "a cell has a line break or a stray quote"
+  expect problem_with(with_note("iced\rand stirred"))
+    == "a cell has a line break or a stray quote: a CR isn't followed by an LF"
 }
