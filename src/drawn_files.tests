@@ -18,7 +18,7 @@ pub data Case {
   limits: Limits,
   stages_csv: Text,
   log_csv: Text,
-  rows: List<Row>,
+  rows: List<LogRow>,
   report: Text,
   exit_code: Int,
 }
@@ -28,7 +28,7 @@ pub fn Case.run(self, more_options: Str = "") -> CommandResult {
 }
 
 // A row of the log, whose time is written `offset` ahead of UTC.
-pub data Row { batch: Text, reading: Reading, offset: Duration = 0s, line: Int = 0 }
+pub data LogRow { batch: Text, reading: Reading, offset: Duration = 0s, line: Int = 0 }
 
 // Every log is within minutes of 08:00 UTC on 2027-03-14, when Chicago's clocks go forward.
 fn midnight() -> Moment { Moment.from_seconds(1_804_982_400) }
@@ -40,7 +40,7 @@ fn chicago_offset(moment: Moment) -> Duration {
 pub fn draw_case(edit rng: Rng, is_cooked: Bool = false, is_brief: Bool = false) -> Case {
   limits = if is_cooked { draw_cooking_limits(edit rng) } else { draw_limits(edit rng) }
   origin = midnight() + 8h - 10s
-  var rows = List<Row>()
+  var rows = List<LogRow>()
   for batch in rng.sample(["soup", "Rice", "beans, red", "phở", "pho", "7"], rng.between(1, 6)) {
     readings = if is_cooked {
       draw_pot(edit rng, origin, limits)
@@ -48,7 +48,7 @@ pub fn draw_case(edit rng: Rng, is_cooked: Bool = false, is_brief: Bool = false)
       draw_readings(edit rng, origin)
     }
 
-    for reading in readings { rows.push(Row { batch, reading }) }
+    for reading in readings { rows.push(LogRow { batch, reading }) }
   }
 
   rng.shuffle(edit rows)
@@ -81,7 +81,7 @@ pub fn draw_case(edit rng: Rng, is_cooked: Bool = false, is_brief: Bool = false)
 }
 
 // Spells the rows in various ways, and records the line and the offset that each was given.
-fn write_log(edit rng: Rng, edit rows: List<Row>) -> Text {
+fn write_log(edit rng: Rng, edit rows: List<LogRow>) -> Text {
   var order = [0, 1, 2, 3]
   rng.shuffle(edit order)
   ending = if rng.chance(0.5) { "\n" } else { "\r\n" }
@@ -111,7 +111,7 @@ fn write_log(edit rng: Rng, edit rows: List<Row>) -> Text {
   text + pick(edit rng, ["", ending])
 }
 
-fn expected_report(rows: [Row], limits: Limits, is_brief: Bool) -> (Text, Int) {
+fn expected_report(rows: [LogRow], limits: Limits, is_brief: Bool) -> (Text, Int) {
   var names = List<Text>(), verdicts = List<Verdict>()
   for row in rows { names.push_unique(row.batch) }
 
@@ -200,7 +200,7 @@ fn took(taken: Duration, is_brief: Bool) -> Text {
 
 // Goes through the moments at which anything happens. A crossing is shown in the offset of the
 // reading above it, or else in that of the one below.
-fn timeline(rows: [Row], stages: [Stage], story: Story) -> Text {
+fn timeline(rows: [LogRow], stages: [Stage], story: Story) -> Text {
   var moments = List<Moment>()
   for row in rows { moments.push_unique(row.reading.time) }
   for timed in story.coolings.flat_map(cooling => cooling.stages.filter_map(stage => stage)) {
@@ -210,7 +210,7 @@ fn timeline(rows: [Row], stages: [Stage], story: Story) -> Text {
   }
 
   began = rows.map(row => row.reading.time).min() else panic("a batch has a row")
-  var text = "", previous: Row? = none
+  var text = "", previous: LogRow? = none
   for moment in moments.sorted() {
     for row in rows_at(rows, moment) {
       note = if previous is some(before) { note_on(row, before, stages, story) } else { "" }
@@ -242,11 +242,11 @@ fn timeline(rows: [Row], stages: [Stage], story: Story) -> Text {
 }
 
 // The warmest comes first, and equal ones stay in the file's order.
-fn rows_at(rows: [Row], moment: Moment) -> List<Row> {
+fn rows_at(rows: [LogRow], moment: Moment) -> List<LogRow> {
   rows.filter(row => row.reading.time == moment).sorted_by(row => -row.reading.temperature.units)
 }
 
-fn note_on(row: Row, before: Row, stages: [Stage], story: Story) -> Text {
+fn note_on(row: LogRow, before: LogRow, stages: [Stage], story: Story) -> Text {
   if before.reading.time == row.reading.time { return "same time as line {before.line}" }
   if story.cook?.until == row.reading.time { return "cooked" }
   if story.cook is some(cook) and row.reading.time < cook.until { return "" }

@@ -2,7 +2,7 @@
 import random
 import server/scenarios { CommandResult }
 import ./command { in_utc, refused, reported, run }
-import ./drawn_files { Row, draw_case, number, seconds }
+import ./drawn_files { LogRow, draw_case, number, seconds }
 
 // The first day's logger stopped while its pot was hot.
 const two_pots = """
@@ -109,8 +109,8 @@ test "--max-hot-gap has to be one time above zero" with scenarios {
 
 // Each pair has the first rows at two neighboring times of a batch, where every reading is above
 // `start`. They're in the order of the batches, and then of time.
-fn hot_neighbors(rows: [Row], start: Int) -> List<(Row, Row)> {
-  var names = List<Text>(), pairs = List<(Row, Row)>()
+fn hot_neighbors(rows: [LogRow], start: Int) -> List<(LogRow, LogRow)> {
+  var names = List<Text>(), pairs = List<(LogRow, LogRow)>()
   for row in rows { names.push_unique(row.batch) }
   for name in names {
     own = rows.filter(row => row.batch == name)
@@ -150,7 +150,7 @@ fn try_drawn_limit(seed: u64, is_cooked: Bool) -> Bool {
   too_wide is not none
 }
 
-fn width(pair: (Row, Row)) -> Duration { pair.1.reading.time - pair.0.reading.time }
+fn width(pair: (LogRow, LogRow)) -> Duration { pair.1.reading.time - pair.0.reading.time }
 
 test "a log is refused just when a hot gap is too wide" (seed: u64, is_cooked: Bool)
     with scenarios {

@@ -48,7 +48,7 @@ table label(verdict: Verdict) -> Str {
 }
 
 // A row of a stage table, which is the same in either form until it's written.
-type Row {
+type StageRow {
   name: Text,
   start: Temperature,
   target: Temperature,
@@ -78,8 +78,8 @@ pub proof fn brief_changes_only_took(history: History) {
   }
 }
 
-fn stage_rows(history: History) -> List<Row> {
-  var rows = List<Row>()
+fn stage_rows(history: History) -> List<StageRow> {
+  var rows = List<StageRow>()
   if history.cook is some(cook) { rows.push(heating_row("cook", cook)) }
   for cooling in history.earlier {
     for index, stage in cooling.stages {
@@ -98,8 +98,8 @@ fn stage_rows(history: History) -> List<Row> {
   rows
 }
 
-fn heating_row(name: Str, heating: Heating) -> Row {
-  Row {
+fn heating_row(name: Str, heating: Heating) -> StageRow {
+  StageRow {
     name,
     start: heating.start,
     target: heating.target,
@@ -110,9 +110,9 @@ fn heating_row(name: Str, heating: Heating) -> Row {
   }
 }
 
-fn stage_row(number: Int, checked: StageResult, ends_in_reheat: Bool) -> Row {
+fn stage_row(number: Int, checked: StageResult, ends_in_reheat: Bool) -> StageRow {
   is_reheated = ends_in_reheat and checked.timing.finish is :after_log
-  Row {
+  StageRow {
     name: "{number}",
     start: checked.stage.start,
     target: checked.stage.target,
@@ -123,7 +123,7 @@ fn stage_row(number: Int, checked: StageResult, ends_in_reheat: Bool) -> Row {
   }
 }
 
-fn Row.cells(self, form: Form) -> List<Text> {
+fn StageRow.cells(self, form: Form) -> List<Text> {
   took = match form {
     :full => length(@elapsed)
     :brief => whole_minutes(@elapsed)
