@@ -9,6 +9,7 @@ import ./heating { Cooking, Heating }
 import ./history { follow }
 import ./limits { Limits, Stage }
 import ./model { StageOutcome, modeled }
+import ./timing { Mark }
 import ./units { Degrees, Temperature }
 
 pub data Rise { start: Temperature, since: Moment, until: Moment }
@@ -47,9 +48,14 @@ fn earlier_cooling(log: [Reading], reheat: Moment, limits: Limits) -> Cooling {
       stages: [stage],
     })
 
+    finish = if last_reached(log, stage) is none { Mark.at_reheat } else { alone.stages[0].finish }
     stages.push(
       if log.any(reading => reading.temperature <= stage.start) {
-        StageOutcome { ..alone.stages[0], has_wide_gap: alone.gaps.any(gap => gaps.has(gap)) }
+        StageOutcome {
+          ..alone.stages[0],
+          finish,
+          has_wide_gap: alone.gaps.any(gap => gaps.has(gap)),
+        }
       } else {
         none
       }

@@ -108,7 +108,7 @@ fn moment_of(mark: Mark, times: [Moment]) -> Moment {
   match mark {
     :at(moment) => moment
     :before_log => times[0]
-    :after_log => times[times.size - 1]
+    :after_log | :at_reheat => times[times.size - 1]
   }
 }
 

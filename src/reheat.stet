@@ -9,8 +9,7 @@ import ./limits { Limits, Stage }
 import ./timing { measure }
 import ./units { Temperature, Time }
 
-// `stages` has none for a stage that never started. A stage whose finish is `:after_log` was timed
-// until the reheat.
+// `stages` has none for a stage that never started.
 pub data EarlierCooling {
   stages: List<StageResult?>,
   gaps: List<Gap>,
@@ -43,7 +42,8 @@ pub fn audit_until_reheat(readings: [Reading], limits: Limits, cooking: Cooking)
   claim every i, stage in limits.stages {
     if result.stages[i] is some(checked) {
       checked.stage == stage
-        and checked.timing == audit(judged_part(readings, stage.target), limits).stages[i].timing
+        and checked.timing
+          == audit(judged_part(readings, stage.target), limits).stages[i].timing.until_reheat()
     }
   }
 
@@ -63,14 +63,14 @@ pub fn audit_until_reheat(readings: [Reading], limits: Limits, cooking: Cooking)
   cooled = Curve(judged_part(readings, target))
   gaps = wide_gaps(cooled, limits.highest_start(), target, limits.max_gap)
   EarlierCooling {
-    stages: limits.stages.map(stage => check_stage(readings, stage, limits.max_gap, gaps)),
+    stages: limits.stages.map(stage => check_until_reheat(readings, stage, limits.max_gap, gaps)),
     gaps,
     heating: heating_start(readings, limits.stages).map(point => Heating(point, reheat, cooking)),
     reheat,
   }
 }
 
-fn check_stage(
+fn check_until_reheat(
   readings: [Reading],
   stage: Stage,
   max_gap: Duration,
@@ -85,7 +85,7 @@ fn check_stage(
   first_gap = wide_gaps(judged, stage.start, stage.target, max_gap).first()
   StageResult {
     stage,
-    timing: measure(judged, stage.start, stage.target),
+    timing: measure(judged, stage.start, stage.target).until_reheat(),
     has_wide_gap: first_gap is some(gap) and counted.has(gap),
   }
 }

@@ -83,17 +83,13 @@ fn stage_rows(history: History) -> List<StageRow> {
   if history.cook is some(cook) { rows.push(heating_row("cook", cook)) }
   for cooling in history.earlier {
     for index, stage in cooling.stages {
-      if stage is some(checked) {
-        rows.push(stage_row(index + 1, checked, ends_in_reheat: true))
-      }
+      if stage is some(checked) { rows.push(stage_row(index + 1, checked)) }
     }
 
     if cooling.heating is some(heating) { rows.push(heating_row("reheat", heating)) }
   }
 
-  for index, checked in history.last.stages {
-    rows.push(stage_row(index + 1, checked, ends_in_reheat: false))
-  }
+  for index, checked in history.last.stages { rows.push(stage_row(index + 1, checked)) }
 
   rows
 }
@@ -110,16 +106,15 @@ fn heating_row(name: Str, heating: Heating) -> StageRow {
   }
 }
 
-fn stage_row(number: Int, checked: StageResult, ends_in_reheat: Bool) -> StageRow {
-  is_reheated = ends_in_reheat and checked.timing.finish is :after_log
+fn stage_row(number: Int, checked: StageResult) -> StageRow {
   StageRow {
     name: "{number}",
     start: checked.stage.start,
     target: checked.stage.target,
     elapsed: checked.timing.elapsed,
-    has_both_ends: checked.timing.is_complete() or (is_reheated and checked.timing.start is :at(_)),
+    has_both_ends: checked.timing.is_complete(),
     allowed: checked.stage.allowed,
-    findings: findings(checked, is_reheated),
+    findings: findings(checked),
   }
 }
 
@@ -139,8 +134,7 @@ fn StageRow.cells(self, form: Form) -> List<Text> {
   ]
 }
 
-// A stage that was timed until a reheat needn't finish.
-fn findings(checked: StageResult, is_reheated: Bool) -> Text {
+fn findings(checked: StageResult) -> Text {
   start = degrees(checked.stage.start)
   var found = List<Text>()
   if checked.has_wide_gap { found.push("gap too wide") }
@@ -149,14 +143,12 @@ fn findings(checked: StageResult, is_reheated: Bool) -> Text {
     (:after_log, _) => found.push("log never gets down to {start}")
     (began, ended) => {
       if began is :before_log { found.push("log begins below {start}") }
-      if ended is :after_log and not is_reheated {
-        found.push("log ends above {degrees(checked.stage.target)}")
-      }
+      if ended is :after_log { found.push("log ends above {degrees(checked.stage.target)}") }
     }
   }
 
   if not found.is_empty() { return found.join(", ") }
-  if is_reheated { "reheated in time" } else { "in time" }
+  if checked.timing.finish is :at_reheat { "reheated in time" } else { "in time" }
 }
 
 fn indented(text: Str) -> Text { text.lines().map(line => "  {line}\n").join("") }

@@ -4,8 +4,9 @@ import ./crossing { Fall, starts_before_finishing }
 import ./curve { Curve, Point }
 import ./units { Temperature }
 
-// When a clock started or stopped, or else on which side of the log that must have been.
-pub type Mark = at(Moment) | before_log | after_log
+// When a clock started or stopped, or else on which side of the log that must have been. A clock
+// stops `at_reheat` if the food was hot again before it got to the target.
+pub type Mark = at(Moment) | before_log | after_log | at_reheat
 
 // If a mark is outside the log, `elapsed` is only the part that the log covers.
 pub type Timing {
@@ -15,7 +16,15 @@ pub type Timing {
 }
   claim @elapsed >= 0s
 
-pub fn Timing.is_complete(self) -> Bool { @start is :at(_) and @finish is :at(_) }
+pub fn Timing.is_complete(self) -> Bool { @start is :at(_) and @finish is :at(_) | :at_reheat }
+
+// For a log whose last reading is a reheat, which stops a clock that's still running.
+pub fn Timing.until_reheat(self) -> Timing {
+  claim result.start == @start, result.elapsed == @elapsed
+  claim result.finish == if @finish is :after_log { :at_reheat } else { @finish }
+
+  if @finish is :after_log { Timing { ..self, finish: :at_reheat } } else { self }
+}
 
 pub fn measure(curve: Curve, start: Temperature, target: Temperature) -> Timing {
   require start > target
@@ -55,7 +64,7 @@ fn Mark.within(self, curve: Curve) -> Moment {
   match self {
     :at(moment) => moment
     :before_log => curve.points[0].time
-    :after_log => curve.points[curve.points.size - 1].time
+    :after_log | :at_reheat => curve.points[curve.points.size - 1].time
   }
 }
 
