@@ -1,27 +1,19 @@
 // Decides whether the readings of one cooling prove that it was within the limits.
 part audit_guarantees, audit_lemmas
 
+import ./cooling { Cooling, StageResult }
 import ./crossing { Fall, line_falls }
 import ./curve { Curve, Point, Reading, describes, is_in_order }
 import ./gaps { Gap, is_cooling, wide_gaps }
 import ./limits { Limits, Stage }
-import ./timing { Timing, find_finish, find_start, measure }
+import ./timing { find_finish, find_start, measure }
 import ./units { Temperature, Time }
 
-pub type Verdict = pass | too_slow | unproven
-
-pub data StageResult { stage: Stage, timing: Timing, has_wide_gap: Bool }
-
-// `gaps` covers all of the cooling, including any that lies between two stages.
-pub data Audit { verdict: Verdict, stages: List<StageResult>, gaps: List<Gap> }
-
-pub fn StageResult.is_too_slow(self) -> Bool { @timing.elapsed > @stage.allowed }
-
-pub fn audit(readings: [Reading], limits: Limits) -> Audit {
+pub fn audit(readings: [Reading], limits: Limits) -> Cooling {
   require readings.size > 0
 
   // Food that took longer than a stage allows never passes.
-  claim if result.verdict is :pass {
+  claim if result.verdict() is :pass {
     every stage in limits.stages {
       every early in readings {
         every late in readings {
@@ -34,7 +26,7 @@ pub fn audit(readings: [Reading], limits: Limits) -> Audit {
   }
 
   // A passing log begins at or above each start, and ends at or below each target.
-  claim if result.verdict is :pass {
+  claim if result.verdict() is :pass {
     every stage in limits.stages {
       every reading in readings {
         (reading.temperature >= stage.start or any other in readings { other.time < reading.time })
@@ -49,13 +41,13 @@ pub fn audit(readings: [Reading], limits: Limits) -> Audit {
     every after in readings {
       if after.time - before.time > limits.max_gap
           and is_cooling_gap(readings, limits.stages, before, after) {
-        result.verdict is :unproven
+        result.verdict() is :unproven
       }
     }
   }
 
   // Nothing else fails a batch.
-  claim (result.verdict is :pass)
+  claim (result.verdict() is :pass)
     == (result.gaps.is_empty() and every checked in result.stages {
       checked.timing.start is :at(_)
         and checked.timing.finish is :at(_)
@@ -64,23 +56,26 @@ pub fn audit(readings: [Reading], limits: Limits) -> Audit {
 
   // A failure is too slow just when there's no wide gap and a stage's time is over. So any other
   // failure is unproven.
-  claim (result.verdict is :too_slow)
+  claim (result.verdict() is :too_slow)
     == (result.gaps.is_empty()
       and any checked in result.stages { checked.timing.elapsed > checked.stage.allowed })
+
+  claim result.reheat is none, result.heating is none
 
   // The gaps and the times that decide it are those of these readings and these limits.
   claim result.gaps
     == wide_gaps(Curve(readings), limits.highest_start(), limits.lowest_target(), limits.max_gap)
   claim result.stages.size == limits.stages.size
   claim every i, stage in limits.stages {
-    result.stages[i].stage == stage
+    result.stages[i].number == i + 1
+      and result.stages[i].stage == stage
       and result.stages[i].timing == measure(Curve(readings), stage.start, stage.target)
       and result.stages[i].has_wide_gap
         == not wide_gaps(Curve(readings), stage.start, stage.target, limits.max_gap).is_empty()
   }
 
   curve = Curve(readings)
-  stages = limits.stages.map(stage => check_stage(curve, stage, limits.max_gap))
+  stages = List.filled_by(limits.stages.size, index => check_stage(curve, limits, index))
   start = limits.highest_start()
   target = limits.lowest_target()
   gaps = wide_gaps(curve, start, target, limits.max_gap)
@@ -94,7 +89,7 @@ pub fn audit(readings: [Reading], limits: Limits) -> Audit {
     gap_is_on_curve(curve.points, readings, limits.stages, before, after, start, target)
   }
 
-  Audit { verdict: decide(stages, gaps), stages, gaps }
+  Cooling { stages, gaps }
 }
 
 // Nothing was logged between two readings.
@@ -122,17 +117,14 @@ spec fn is_cooling_gap(
     }
 }
 
-fn check_stage(curve: Curve, stage: Stage, max_gap: Duration) -> StageResult {
+fn check_stage(curve: Curve, limits: Limits, index: Int) -> StageResult {
+  require 0 <= index < limits.stages.size
+
+  stage = limits.stages[index]
   StageResult {
+    number: index + 1,
     stage,
     timing: measure(curve, stage.start, stage.target),
-    has_wide_gap: not wide_gaps(curve, stage.start, stage.target, max_gap).is_empty(),
+    has_wide_gap: not wide_gaps(curve, stage.start, stage.target, limits.max_gap).is_empty(),
   }
-}
-
-// A wide gap comes first, because a time that was estimated across one can't be trusted.
-fn decide(stages: [StageResult], gaps: [Gap]) -> Verdict {
-  if not gaps.is_empty() { return :unproven }
-  if stages.any(checked => checked.is_too_slow()) { return :too_slow }
-  if stages.all(checked => checked.timing.is_complete()) { :pass } else { :unproven }
 }

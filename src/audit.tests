@@ -1,7 +1,8 @@
+import ./cooling { Verdict }
 import ./helpers { readings, two_stages }
 
 fn verdict(pairs: [(Int, Temperature)], max_gap: Duration = 10h) -> Verdict {
-  audit(readings(pairs), two_stages(max_gap)).verdict
+  audit(readings(pairs), two_stages(max_gap)).verdict()
 }
 
 test "a stage may take exactly the time allowed" {
@@ -29,14 +30,14 @@ test "a wide gap between two stages counts" {
   }
 
   checked = audit(readings([(0, 135), (20, 95), (80, 75), (100, 41)]), limits)
-  expect checked.verdict == :unproven
+  expect checked.verdict() == :unproven
   expect checked.stages.all(stage => not stage.has_wide_gap)
 }
 
 test "a dip below the target doesn't finish a stage, but it starts the next" {
   checked =
     audit(readings([(0, 135), (60, 70), (90, 65), (120, 75), (150, 65), (240, 41)]), two_stages(2h))
-  expect checked.verdict == :too_slow
+  expect checked.verdict() == :too_slow
   expect checked.stages.map(stage => stage.timing.elapsed) == [135m, 180m]
 }
 

@@ -89,7 +89,7 @@ pub proof fn never_looks_quicker(
   spec timing = checked.stages[index].timing
   claim if timing.start is :at(started) { started <= early }
   claim if timing.finish is :at(finished) { late < finished }
-  claim if checked.verdict is :pass { late - early < limits.stages[index].allowed }
+  claim if checked.verdict() is :pass { late - early < limits.stages[index].allowed }
 
   stage = limits.stages[index]
   prove every before in readings {
@@ -148,7 +148,7 @@ pub proof fn good_batch_passes(readings: [Reading], limits: Limits) {
     shows_both_ends(readings, stage) and is_clearly_in_time(readings, stage)
   }
 
-  claim audit(readings, limits).verdict is :pass
+  claim audit(readings, limits).verdict() is :pass
 
   if audit(readings, limits).gaps.first() is some(gap) {
     lists_the_wide_gaps(readings, limits, gap)

@@ -2,8 +2,8 @@
 // worked out from the model and the drawn values, with none of the program's reading or wording.
 import random { Rng }
 import server/scenarios { CommandResult }
-import ./audit { Verdict }
 import ./command
+import ./cooling { Verdict }
 import ./curve { Reading }
 import ./drawn { draw_cooking_limits, draw_limits, draw_pot, draw_readings }
 import ./heating { Cooking }

@@ -1,14 +1,22 @@
 // Follows a batch through its cook and its reheats, and gives one verdict for all of it.
 part history_guarantees
 
-import ./audit { Audit, Verdict, audit }
+import ./audit { audit }
+import ./cooling { Cooling, Verdict, decide }
 import ./curve { Curve, Reading, between, is_all_at_least, is_all_at_most }
 import ./heating { Cooking, Heating }
 import ./limits { Limits, Stage }
-import ./reheat { EarlierCooling, audit_until_reheat, finishes_in_time, stage_is_caught_in_time }
+import ./reheat {
+  audit_until_reheat, finishes_in_time, needs_only_its_start, stage_is_caught_in_time,
+}
 import ./units { Time }
 
-pub data History { verdict: Verdict, cook: Heating?, earlier: List<EarlierCooling>, last: Audit }
+// Each cooling but the last ends in a reheat.
+pub data History { verdict: Verdict, cook: Heating?, coolings: List<Cooling> }
+  where coolings.size > 0
+
+// This one has every stage, even those that never started.
+pub fn History.last(self) -> read Cooling { @coolings[@coolings.size - 1] }
 
 pub fn follow(readings: [Reading], limits: Limits) -> History {
   require readings.size > 0
@@ -16,32 +24,30 @@ pub fn follow(readings: [Reading], limits: Limits) -> History {
   // Without the rules for cooking, the whole log is one cooling, whose verdict is the batch's.
   claim if limits.cooking is none {
     result.cook is none
-      and result.earlier.is_empty()
-      and result.last == audit(readings, limits)
-      and result.verdict == result.last.verdict
+      and result.earlier().is_empty()
+      and result.last() == audit(readings, limits)
+      and result.verdict == result.last().verdict()
   }
 
   // Clocks restart only at a logged hot reading, and no more often than is allowed.
   claim if limits.cooking is some(cooking) {
-    result.earlier.size <= cooking.reheats
+    result.earlier().size <= cooking.reheats
       and (if result.cook is some(cook) { is_all_at_least(readings, cook.until, cooking.cooked) })
-      and every cooling in result.earlier {
-        is_all_at_least(readings, cooling.reheat, cooking.cooked)
-      }
+      and every cooling in result.earlier() { ends_hot(readings, cooking, cooling) }
   }
 
   // Each earlier cooling runs to the next reheat, and is judged on all of its own readings.
   claim if limits.cooking is some(cooking) {
-    result.cook == find_cook(readings, limits, cooking) and every i, cooling in result.earlier {
-      is_cooling_from(readings, limits, began(readings, result.cook, result.earlier, i), cooling)
+    result.cook == find_cook(readings, limits, cooking) and every i, cooling in result.earlier() {
+      is_cooling_from(readings, limits, began(readings, result.cook, result.earlier(), i), cooling)
     }
   }
 
   // The last cooling has the rest of the log, which holds no reheat that could still have counted.
   claim if limits.cooking is some(cooking) {
-    since = began(readings, result.cook, result.earlier, result.earlier.size)
-    result.last == audit(between(readings, since, Curve(readings).last_time()), limits)
-      and (result.earlier.size == cooking.reheats
+    since = began(readings, result.cook, result.earlier(), result.earlier().size)
+    result.last() == audit(between(readings, since, Curve(readings).last_time()), limits)
+      and (result.earlier().size == cooking.reheats
         or every other in readings { not is_hot_again(readings, limits, since, other.time) })
   }
 
@@ -50,28 +56,30 @@ pub fn follow(readings: [Reading], limits: Limits) -> History {
   claim (result.verdict is :pass)
     == (result.has_no_gap()
       and result.is_in_time()
-      and result.last.verdict is :pass
-      and every cooling in result.earlier {
-        every stage in cooling.stages {
-          if stage is some(checked) { checked.timing.start is not :before_log }
-        }
+      and result.last().verdict() is :pass
+      and every cooling in result.earlier() {
+        every checked in cooling.stages { checked.timing.start is not :before_log }
       })
 
   cooking = limits.cooking else return conclude(none, [], audit(readings, limits))
   curve = Curve(readings)
   cook = find_cook(readings, limits, cooking)
 
-  var since = cook?.until else curve.first_time(), earlier = List<EarlierCooling>()
+  var since = cook?.until else curve.first_time(), earlier = List<Cooling>()
   while earlier.size < cooking.reheats
       and next_cooling(readings, since, limits, cooking) is some(cooling) {
     invariant any reading in readings { reading.time == since }
-    invariant every done in earlier { is_all_at_least(readings, done.reheat, cooking.cooked) }
+    invariant every done in earlier { ends_hot(readings, cooking, done) }
+    invariant every done in earlier {
+      every checked in done.stages { needs_only_its_start(checked) }
+    }
+
     invariant since == began(readings, cook, earlier, earlier.size)
     invariant every i in 0..earlier.size {
       is_cooling_from(readings, limits, began(readings, cook, earlier, i), earlier[i])
     }
 
-    since = cooling.reheat
+    since = cooling.reheat else never
     spec before = earlier
     earlier.push(cooling)
     prove every i in 0..=before.size {
@@ -112,14 +120,13 @@ fn find_cook(readings: [Reading], limits: Limits, cooking: Cooking) -> Heating? 
 }
 
 // The cooling that began at `since`, if a reheat ends it.
-fn next_cooling(
-  readings: [Reading],
-  since: Time,
-  limits: Limits,
-  cooking: Cooking,
-) -> EarlierCooling? {
+fn next_cooling(readings: [Reading], since: Time, limits: Limits, cooking: Cooking) -> Cooling? {
   require readings.size > 0, limits.cooking == cooking
-  claim if result is some(cooling) { is_all_at_least(readings, cooling.reheat, cooking.cooked) }
+  claim if result is some(cooling) {
+    ends_hot(readings, cooking, cooling)
+      and every checked in cooling.stages { needs_only_its_start(checked) }
+  }
+
   claim match result {
     some(cooling) => is_cooling_from(readings, limits, since, cooling)
     none => every other in readings { not is_hot_again(readings, limits, since, other.time) }
@@ -146,19 +153,8 @@ fn next_reheat(readings: [Reading], since: Time, limits: Limits, cooking: Cookin
   curve.points.first_where(point => point.time > started.time and cooking.is_hot(point))?.time
 }
 
-// As within one cooling, a wide gap comes first, then a time that's over, and then a missing end.
-fn conclude(take cook: Heating?, take earlier: List<EarlierCooling>, take last: Audit) -> History {
-  has_wide_gap = not last.gaps.is_empty() or earlier.any(cooling => not cooling.gaps.is_empty())
-  is_too_slow = last.verdict is :too_slow
-    or (cook is some(heating) and heating.is_too_slow())
-    or earlier.any(cooling => cooling.is_too_slow())
-  misses_an_end = last.verdict is :unproven or earlier.any(cooling => cooling.misses_a_start())
-  History { verdict: verdict_of(has_wide_gap, is_too_slow, misses_an_end), cook, earlier, last }
-}
-
-table verdict_of(has_wide_gap: Bool, is_too_slow: Bool, misses_an_end: Bool) -> Verdict {
-  true | _    | _     => :unproven
-  _    | true | _     => :too_slow
-  _    | _    | true  => :unproven
-  _    | _    | false => :pass
+fn conclude(take cook: Heating?, take earlier: List<Cooling>, take last: Cooling) -> History {
+  var coolings = earlier
+  coolings.push(last)
+  History { verdict: decide(cook, coolings), cook, coolings }
 }

@@ -42,7 +42,7 @@ test "a slow cook comes after a wide gap, and before a missing end" {
 }
 
 fn reheats(pairs: [(Int, Temperature)], allowed: Reheats) -> List<Moment> {
-  follow(readings(pairs), cooking_limits(allowed)).earlier.map(cooling => cooling.reheat)
+  follow(readings(pairs), cooking_limits(allowed)).coolings.filter_map(cooling => cooling.reheat)
 }
 
 test "a reheat is the next hot reading once a stage has started" {

@@ -1,10 +1,17 @@
 // The terms of the claims in history.stet, and what follows from them.
 part of history
 
+spec fn History.earlier(self) -> [Cooling] { @coolings[..@coolings.size - 1] }
+
+// `cooling` ends in a reheat, at a time when every reading is hot.
+spec fn ends_hot(readings: [Reading], cooking: Cooking, cooling: Cooling) -> Bool {
+  cooling.reheat is some(reheat) and is_all_at_least(readings, reheat, cooking.cooked)
+}
+
 // When the cooling began that comes after the cook and `count` earlier ones. No batch is empty,
 // so the epoch is never the answer. It's there to keep this defined for any list of readings.
-spec fn began(readings: [Reading], cook: Heating?, earlier: [EarlierCooling], count: Int) -> Time {
-  if 0 < count <= earlier.size { return earlier[count - 1].reheat }
+spec fn began(readings: [Reading], cook: Heating?, earlier: [Cooling], count: Int) -> Time {
+  if 0 < count <= earlier.size and earlier[count - 1].reheat is some(reheat) { return reheat }
   if cook is some(heating) {
     heating.until
   } else if readings.size > 0 {
@@ -34,29 +41,27 @@ spec fn is_cooling_from(
   readings: [Reading],
   limits: Limits,
   since: Time,
-  cooling: EarlierCooling,
+  cooling: Cooling,
 ) -> Bool {
   opaque
-  own = between(readings, since, cooling.reheat)
+  reheat = cooling.reheat else return false
+  own = between(readings, since, reheat)
   limits.cooking is some(cooking)
-    and is_next_reheat(readings, limits, since, cooling.reheat)
+    and is_next_reheat(readings, limits, since, reheat)
     and own.size > 0
     and is_all_at_least(own, Curve(own).last_time(), cooking.cooked)
     and cooling == audit_until_reheat(own, limits, cooking)
 }
 
 spec fn History.has_no_gap(self) -> Bool {
-  @last.gaps.is_empty() and every cooling in @earlier { cooling.gaps.is_empty() }
+  every cooling in @coolings { cooling.gaps.is_empty() }
 }
 
 spec fn History.is_in_time(self) -> Bool {
   (if @cook is some(cook) { cook.until - cook.since <= cook.allowed })
-    and (every checked in @last.stages { checked.timing.elapsed <= checked.stage.allowed })
-    and every cooling in @earlier {
+    and every cooling in @coolings {
       (if cooling.heating is some(heating) { heating.until - heating.since <= heating.allowed })
-        and every stage in cooling.stages {
-          if stage is some(checked) { checked.timing.elapsed <= checked.stage.allowed }
-        }
+        and every checked in cooling.stages { checked.timing.elapsed <= checked.stage.allowed }
     }
 }
 
@@ -116,22 +121,15 @@ pub proof fn reheat_saves_no_late_food(
 
   history = follow(readings, limits)
   if history.cook is some(cook) and early.time < cook.until { return }
-  count =
-    history.earlier.find_where(cooling => cooling.reheat >= early.time) else history.earlier.size
-  since = began(readings, history.cook, history.earlier, count)
+  earlier = history.earlier()
+  count = earlier.find_where(cooling => cooling.reheat is some(until) and until >= early.time)
+    else earlier.size
+  since = began(readings, history.cook, earlier, count)
 
   // `early` is in the first cooling that hadn't ended before it.
   prove since <= early.time
-  if count < history.earlier.size {
-    earlier_cooling_is_in_time(
-      readings,
-      limits,
-      cooking,
-      index,
-      early,
-      since,
-      history.earlier[count],
-    )
+  if count < earlier.size {
+    earlier_cooling_is_in_time(readings, limits, cooking, index, early, since, earlier[count])
   } else {
     last_cooling_is_in_time(readings, limits, index, early, since)
   }
@@ -144,11 +142,12 @@ proof fn earlier_cooling_is_in_time(
   index: Int,
   early: Reading,
   since: Time,
-  cooling: EarlierCooling,
+  cooling: Cooling,
 ) {
   require limits.cooking == cooking, 0 <= index < limits.stages.size
   require readings.has(early), early.temperature <= limits.stages[index].start
-  require is_cooling_from(readings, limits, since, cooling), since <= early.time <= cooling.reheat
+  require is_cooling_from(readings, limits, since, cooling)
+  require cooling.reheat is some(until) and since <= early.time <= until
   require not cooling.is_too_slow()
 
   spec stage = limits.stages[index]
@@ -156,8 +155,9 @@ proof fn earlier_cooling_is_in_time(
     or finishes_in_time(readings, stage, early)
     or is_being_reheated(readings, cooking, stage, early)
 
-  own = between(readings, since, cooling.reheat)
-  prove is_next_reheat(readings, limits, since, cooling.reheat)
+  reheat = cooling.reheat else return
+  own = between(readings, since, reheat)
+  prove is_next_reheat(readings, limits, since, reheat)
   stage_is_caught_in_time(own, limits, cooking, index, early)
   prove every cold in own {
     if is_all_at_most(own, cold.time, stage.target) {
@@ -169,7 +169,7 @@ proof fn earlier_cooling_is_in_time(
   prove every cold in own {
     if cold.time < early.time
         and is_all_at_most(own, cold.time, stage.target)
-        and cooling.reheat - cold.time <= cooking.max_heating {
+        and reheat - cold.time <= cooking.max_heating {
       is_being_reheated(readings, cooking, stage, early)
     }
   }
@@ -185,7 +185,7 @@ proof fn last_cooling_is_in_time(
   require readings.has(early), since <= early.time, 0 <= index < limits.stages.size
   require early.temperature <= limits.stages[index].start
   require between(readings, since, Curve(readings).last_time()).size > 0
-  require audit(between(readings, since, Curve(readings).last_time()), limits).verdict is :pass
+  require audit(between(readings, since, Curve(readings).last_time()), limits).verdict() is :pass
   claim finishes_in_time(readings, limits.stages[index], early)
 
   curve = Curve(readings)

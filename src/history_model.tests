@@ -1,7 +1,7 @@
 // Compares a batch's history with a slow model, which goes through the log one time at a time. It
 // leaves each stage to the model of one cooling, and shares none of the program's code.
 import random
-import ./audit { StageResult, Verdict }
+import ./cooling { StageResult, Verdict }
 import ./curve { Reading }
 import ./drawn { draw_cooking_limits, draw_pot }
 import ./gaps { Gap }
@@ -15,8 +15,14 @@ import ./units { Degrees, Temperature }
 pub data Rise { start: Temperature, since: Moment, until: Moment }
 
 // The last cooling has no reheat.
-pub data Cooling { stages: List<StageOutcome?>, gaps: List<Gap>, rise: Rise?, reheat: Moment? }
-pub data Story { verdict: Verdict, cook: Rise?, coolings: List<Cooling> }
+pub data ModeledCooling {
+  stages: List<StageOutcome?>,
+  gaps: List<Gap>,
+  rise: Rise?,
+  reheat: Moment?,
+}
+
+pub data Story { verdict: Verdict, cook: Rise?, coolings: List<ModeledCooling> }
 
 fn times_of(log: [Reading]) -> List<Moment> {
   Set.of(log.map(reading => reading.time)).keys().sorted()
@@ -38,7 +44,7 @@ fn last_reached(log: [Reading], stage: Stage) -> Moment? {
   times_of(log).filter(time => levels_at(log, time).all(level => level <= stage.target)).max()
 }
 
-fn earlier_cooling(log: [Reading], reheat: Moment, limits: Limits) -> Cooling {
+fn earlier_cooling(log: [Reading], reheat: Moment, limits: Limits) -> ModeledCooling {
   coldest_first = limits.stages.sorted_by(stage => stage.target)
   gaps = modeled(up_to(log, last_reached(log, coldest_first[0]) else reheat), limits).gaps
   var stages = List<StageOutcome?>()
@@ -63,11 +69,16 @@ fn earlier_cooling(log: [Reading], reheat: Moment, limits: Limits) -> Cooling {
   }
 
   reached = coldest_first.filter_map(stage => last_reached(log, stage))
-  Cooling { stages, gaps, rise: reached.first().map(time => rise_of(log, time, reheat)), reheat }
+  ModeledCooling {
+    stages,
+    gaps,
+    rise: reached.first().map(time => rise_of(log, time, reheat)),
+    reheat,
+  }
 }
 
 pub fn modeled_story(log: [Reading], limits: Limits) -> Story {
-  var cook: Rise? = none, coolings = List<Cooling>(), rest = copy log
+  var cook: Rise? = none, coolings = List<ModeledCooling>(), rest = copy log
   if limits.cooking is some(cooking) {
     times = times_of(log)
     var has_started = false
@@ -94,7 +105,7 @@ pub fn modeled_story(log: [Reading], limits: Limits) -> Story {
   }
 
   last = modeled(rest, limits)
-  coolings.push(Cooling {
+  coolings.push(ModeledCooling {
     stages: last.stages.map(stage => some(stage)),
     gaps: last.gaps,
     rise: none,
@@ -104,7 +115,7 @@ pub fn modeled_story(log: [Reading], limits: Limits) -> Story {
   Story { verdict: verdict_on(cook, coolings, limits), cook, coolings }
 }
 
-fn verdict_on(cook: Rise?, coolings: [Cooling], limits: Limits) -> Verdict {
+fn verdict_on(cook: Rise?, coolings: [ModeledCooling], limits: Limits) -> Verdict {
   if coolings.any(cooling => cooling.gaps != []) { return :unproven }
   for rise in [cook] + coolings.map(cooling => cooling.rise) {
     if rise is some(timed) and limits.cooking is some(cooking) {
@@ -134,21 +145,31 @@ fn as_outcome(checked: StageResult) -> StageOutcome {
   }
 }
 
+// The model has an item for every stage, which is none if that stage never started.
+fn as_outcomes(stages: [StageResult], limits: Limits) -> List<StageOutcome?> {
+  var outcomes = List<StageOutcome?>()
+  for checked in stages {
+    outcomes.grow_to(checked.number - 1, none)
+    outcomes.push(as_outcome(checked))
+  }
+
+  outcomes.grow_to(limits.stages.size, none)
+  outcomes
+}
+
 fn as_rise(heating: Heating) -> Rise {
   Rise { start: heating.start, since: heating.since, until: heating.until }
 }
 
 fn compare(log: [Reading], limits: Limits) -> Story {
   history = follow(log, limits)
-  var coolings = history.earlier.map(cooling => Cooling {
-    stages: cooling.stages.map(stage => stage.map(as_outcome)),
+  coolings = history.coolings.map(cooling => ModeledCooling {
+    stages: as_outcomes(cooling.stages, limits),
     gaps: cooling.gaps,
     rise: cooling.heating.map(as_rise),
     reheat: cooling.reheat,
   })
 
-  stages = history.last.stages.map(stage => some(as_outcome(stage)))
-  coolings.push(Cooling { stages, gaps: history.last.gaps, rise: none, reheat: none })
   expected = modeled_story(log, limits)
   expect Story { verdict: history.verdict, cook: history.cook.map(as_rise), coolings } == expected
   expected

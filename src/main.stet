@@ -6,9 +6,9 @@ import io
 import system
 import tzdata
 import zone { Zone }
-import ./audit { Verdict }
 import ./batch { Batch }
 import ./batch_names { has_distinct_names }
+import ./cooling { Verdict }
 import ./heating { Cooking, Reheats }
 import ./history { History, follow }
 import ./hot_gaps { has_no_hot_gap }

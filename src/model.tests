@@ -1,7 +1,8 @@
 // Compares the audit with a slow model, which walks through the log one second at a time, and also
 // stops at each reading. It shares the audit's types, but none of its code.
 import random
-import ./audit { Verdict, audit }
+import ./audit { audit }
+import ./cooling { Verdict }
 import ./curve { Reading }
 import ./drawn { draw_limits, draw_readings }
 import ./gaps { Gap }
@@ -121,7 +122,7 @@ fn audited(log: [Reading], limits: Limits) -> Outcome {
     has_wide_gap: stage.has_wide_gap,
   })
 
-  Outcome { verdict: checked.verdict, stages, gaps: checked.gaps }
+  Outcome { verdict: checked.verdict(), stages, gaps: checked.gaps }
 }
 
 // The ranges are small, so that duplicates, ties and exact hits are common.

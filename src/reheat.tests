@@ -1,16 +1,17 @@
 import ./helpers { cooking_limits, gap, minute, readings }
 
-fn judge(pairs: [(Int, Temperature)]) -> EarlierCooling {
+fn judge(pairs: [(Int, Temperature)]) -> Cooling {
   limits = cooking_limits()
   audit_until_reheat(readings(pairs), limits, limits.cooking else panic("these limits have it"))
 }
 
-fn EarlierCooling.times(self) -> List<Duration?> {
-  @stages.map(stage => stage.map(checked => checked.timing.elapsed))
+// These two have an item for each of the two stages, even if it never started.
+fn Cooling.times(self) -> List<Duration?> {
+  [1, 2].map(number => @stages.first_where(checked => checked.number == number)?.timing.elapsed)
 }
 
-fn EarlierCooling.marks(self) -> List<Bool> {
-  @stages.map(stage => stage is some(checked) and checked.has_wide_gap)
+fn Cooling.marks(self) -> List<Bool> {
+  [1, 2].map(number => @stages.any(checked => checked.number == number and checked.has_wide_gap))
 }
 
 test "an unfinished stage is timed until the reheat, and one that never started is left out" {
@@ -55,6 +56,6 @@ test "a stage that runs on past the lowest target is marked only with gaps that 
 }
 
 test "a reheat doesn't make up for a start that the log misses" {
-  expect judge([(0, 134), (0, 140), (30, 170)]).misses_a_start()
-  expect not judge([(0, 135), (30, 170)]).misses_a_start()
+  expect judge([(0, 134), (0, 140), (30, 170)]).misses_an_end()
+  expect not judge([(0, 135), (30, 170)]).misses_an_end()
 }

@@ -1,6 +1,34 @@
 // The terms of the claims in reheat.stet, and what follows from them.
 part of reheat
 
+pub spec fn has_started(readings: [Reading], stage: Stage) -> Bool {
+  any reading in readings { reading.temperature <= stage.start }
+}
+
+pub spec fn has_number(stages: [StageResult], number: Int) -> Bool {
+  any checked in stages { checked.number == number }
+}
+
+// `checked` is the stage that its number says, timed on the part of the log that's judged for it.
+spec fn is_timed_on_its_part(readings: [Reading], limits: Limits, checked: StageResult) -> Bool {
+  stage = checked.stage
+  readings.size > 0
+    and limits.stages.get(checked.number - 1) == stage
+    and checked.timing
+      == measure(Curve(judged_part(readings, stage.target)), stage.start, stage.target)
+        .until_reheat()
+}
+
+pub spec fn needs_only_its_start(checked: StageResult) -> Bool {
+  checked.timing.is_complete() or checked.timing.start is :before_log
+}
+
+pub spec fn are_in_order(stages: [StageResult]) -> Bool {
+  every j in 0..stages.size {
+    every i in 0..j { stages[i].number < stages[j].number }
+  }
+}
+
 pub spec fn reaches(readings: [Reading], target: Temperature) -> Bool {
   any reading in readings { is_all_at_most(readings, reading.time, target) }
 }

@@ -1,8 +1,8 @@
 // Lays out the results for a person to read.
 import printf
 import unicode
-import ./audit { StageResult, Verdict }
 import ./batch { Batch }
+import ./cooling { StageResult, Verdict }
 import ./heating { Heating }
 import ./history { History }
 import ./limits { Limits }
@@ -81,15 +81,10 @@ pub proof fn brief_changes_only_took(history: History) {
 fn stage_rows(history: History) -> List<StageRow> {
   var rows = List<StageRow>()
   if history.cook is some(cook) { rows.push(heating_row("cook", cook)) }
-  for cooling in history.earlier {
-    for index, stage in cooling.stages {
-      if stage is some(checked) { rows.push(stage_row(index + 1, checked)) }
-    }
-
+  for cooling in history.coolings {
+    for checked in cooling.stages { rows.push(stage_row(checked)) }
     if cooling.heating is some(heating) { rows.push(heating_row("reheat", heating)) }
   }
-
-  for index, checked in history.last.stages { rows.push(stage_row(index + 1, checked)) }
 
   rows
 }
@@ -106,9 +101,9 @@ fn heating_row(name: Str, heating: Heating) -> StageRow {
   }
 }
 
-fn stage_row(number: Int, checked: StageResult) -> StageRow {
+fn stage_row(checked: StageResult) -> StageRow {
   StageRow {
-    name: "{number}",
+    name: "{checked.number}",
     start: checked.stage.start,
     target: checked.stage.target,
     elapsed: checked.timing.elapsed,

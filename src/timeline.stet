@@ -1,8 +1,8 @@
 // Lists the readings behind a verdict in order of time, with the crossings and gaps among them.
 import unicode
 import zone
-import ./audit { StageResult }
 import ./batch { Entry }
+import ./cooling { StageResult }
 import ./gaps { Gap }
 import ./history { History }
 import ./units { Temperature }
@@ -47,14 +47,11 @@ pub fn table_of(entries: [Entry], history: History) -> Text {
 fn events(entries: [Entry], history: History) -> List<(Moment, Event)> {
   var found = List<(Moment, Event)>()
   for entry in entries { found.push((entry.reading.time, :logged(entry))) }
-  for cooling in history.earlier {
-    for index, stage in cooling.stages {
-      if stage is some(result) { add_crossings(edit found, index + 1, result) }
-    }
+  for cooling in history.coolings {
+    for result in cooling.stages { add_crossings(edit found, result) }
   }
 
-  for index, result in history.last.stages { add_crossings(edit found, index + 1, result) }
-  for gap in history.earlier.flat_map(cooling => cooling.gaps) + history.last.gaps {
+  for gap in history.coolings.flat_map(cooling => cooling.gaps) {
     found.push((gap.since, :gap(gap)))
   }
 
@@ -62,13 +59,13 @@ fn events(entries: [Entry], history: History) -> List<(Moment, Event)> {
   found
 }
 
-fn add_crossings(edit found: List<(Moment, Event)>, number: Int, result: StageResult) {
+fn add_crossings(edit found: List<(Moment, Event)>, result: StageResult) {
   if result.timing.start is :at(moment) {
-    found.push((moment, :crossed(result.stage.start, "stage {number} starts")))
+    found.push((moment, :crossed(result.stage.start, "stage {result.number} starts")))
   }
 
   if result.timing.finish is :at(moment) {
-    found.push((moment, :crossed(result.stage.target, "stage {number} finishes")))
+    found.push((moment, :crossed(result.stage.target, "stage {result.number} finishes")))
   }
 }
 
@@ -78,10 +75,10 @@ fn remarks(before: Entry, entry: Entry, history: History) -> Text {
     return if entry.reading.time == cook.until { "cooked" } else { "" }
   }
 
-  if history.earlier.any(cooling => cooling.reheat == entry.reading.time) { return "reheated" }
+  if history.coolings.any(cooling => cooling.reheat == entry.reading.time) { return "reheated" }
 
   var notes = List<Text>()
-  for result in history.last.stages {
+  for result in history.last().stages {
     target = result.stage.target
     if before.reading.temperature <= target < entry.reading.temperature {
       notes.push_unique("back above {degrees(target)}")
