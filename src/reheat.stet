@@ -75,7 +75,7 @@ fn check_started_stages(readings: [Reading], limits: Limits, counted: [Gap]) -> 
       has_number(started, i + 1) == has_started(readings, limits.stages[i])
     }
 
-    invariant are_in_order(started)
+    invariant are_in_order(started)  // Each new number is above all of those before it.
     invariant every checked in started {
       checked.number <= index
         and is_timed_on_its_part(readings, limits, checked)

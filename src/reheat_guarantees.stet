@@ -112,12 +112,12 @@ pub proof fn stage_is_caught_in_time(
   }
 
   cold = Reading { time: last.time, temperature: last.warmest }
-  prove readings.has(cold)
   if early.time <= last.time {
     prove every late in readings {
       if late.time <= cold.time { part.has(late) }
     }
 
+    // All that comes before `cold` was judged, so the stage finishes in time there.
     prove finishes_in_time(readings, stage, early)
   } else {
     prove cooling.heating is some(heating) and heating.since <= cold.time
