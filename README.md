@@ -1,7 +1,14 @@
 # Food Cooling Audit
 
-Checks cooked-food temperature logs against staged cooling limits. For each batch it reports pass or
-fail, the time that each stage took, and the readings behind the verdict.
+Cooked food has to cool quickly, and kitchens log its temperature to show that it did. This command
+checks such a log against your cooling stages, such as 135 to 70 degrees in two hours and then 70 to
+41 in four. For each batch it reports pass or fail, the time that each stage took, and the readings
+behind the verdict. No cooling limit is built in.
+
+Before you sign a report, read [How a batch can pass when it shouldn't](#how-a-batch-can-pass-when-it-shouldnt).
+
+## Running an audit
+From the project's top folder, build the program and run it on the example:
 
     stet build -o tmp/cooling-audit
     tmp/cooling-audit examples/log.csv --stages examples/stages.csv --max-gap 1h --zone America/Chicago
@@ -23,13 +30,31 @@ That prints [examples/report.txt](examples/report.txt), in which one batch reads
             2027-01-05 16:22:30 -06:00           70  stage 1 finishes
         ...
 
-Rows with a line number come from the log, and the others are worked out from them. It exits with 0
-if every batch passes, 1 if any fails, 2 if the input can't be used, and 3 if the report couldn't be
-written. One bad row stops the whole audit, with a message that gives its line.
+Rows with a line number come from the log, and the others are worked out from them. The command exits
+with 0 if every batch passes, 1 if any fails, 2 if the input can't be used, and 3 if the report
+couldn't be written.
+
+## Options
+Name the log, and give `--stages` and `--max-gap`. The rest are optional. A length of time is written
+as `2h`, `90m` or `1h30m`.
+
+| Option | What it gives | If it's left out |
+|-|-|-|
+| `--stages FILE` | The cooling stages | It's required. |
+| `--max-gap TIME` | The longest time between readings during cooling | It's required. |
+| `--zone NAME` | The kitchen's time zone, such as `America/Chicago` | Every time needs a UTC offset. |
+| `--max-hot-gap TIME` | The longest time between readings above the highest start | It's 4h. |
+| `--coldest TEMP` | The lowest reading to believe | It's -100. |
+| `--hottest TEMP` | The highest reading to believe | It's 500. |
+| `--cooked TEMP` | The temperature at which food is [hot](#cooks-and-reheats) | A batch's whole log is one cooling, and no heating is reported. |
+| `--max-heating TIME` | The longest time to get food up to `--cooked` | It's required with `--cooked`. |
+| `--reheats N` | How many reheats may restart a batch's clocks, from 0 to 9 | It's 0. |
+| `--brief` | [A short report](#a-short-report) | The report lists the readings. |
+| `--help` | A list of these options | The audit runs. |
 
 ## Input
-Both files are UTF-8 CSV, and may have empty rows above their headings. Use Fahrenheit or Celsius,
-but the same in both. No cooling limit is built in.
+Both files are UTF-8 CSV with a row of headings, which may have empty rows above it. Other columns
+are passed over. Use Fahrenheit or Celsius, but the same in both files and in the options.
 
 | Stages | Log, with rows in any order |
 |-|-|
@@ -37,41 +62,21 @@ but the same in both. No cooling limit is built in.
 | `135,70,2h` | `rice,2027-01-05 14:10,140` |
 | `70,41,4h` | `rice,2027-01-05T15:00:00-06:00,88.5` |
 
-`--max-gap` is the longest acceptable time between readings. A time with no UTC offset needs
-`--zone`, so that a change of the clocks can't hide an hour, and a local time that came twice or was
-skipped is refused. Without `--cooked`, a batch's log should cover one cooling, and begin while the
-food is still hot.
+Give each pot its own name, and each reading its own row. Without `--cooked`, a batch's log should
+cover one cooling, and begin while the food is still hot.
 
-A range such as `07:00-07:30` looks like a time with an offset. So with `--zone`, an offset with a
-minus sign is refused unless the zone had it at that moment. **A range can still pass for an offset
-that's accepted,** as `05:30-06:00` does in a Chicago winter, or any range without `--zone`.
+One bad row stops the whole audit, with a message that gives its line. These are refused too, since
+each could hide slow cooling:
 
-`--coldest` is the lowest reading to believe, in the log's own scale, and is -100 if left out. A log
-with a colder one, such as an unplugged probe's -196.6, is refused. A wrong reading at or above
-`--coldest` is believed, so set it close: `--coldest 25` also catches a 75 that was cut short to 7.
-
-`--hottest` is the highest reading to believe, and is 500 if left out. A log with a hotter one, such
-as a failed probe's 999.9, is refused. **A wrong reading up to `--hottest` is believed,** and can count
-as a reheat, so set that close too.
-
-A log is refused if two names differ only in case, spaces or how an accent is encoded, as "Pot 1"
-and "pot1" do. A name that's misspelled in any other way makes a second batch, and the first is
-judged without those readings. "puree" and "purée" are two batches.
-
-`--max-hot-gap` is the longest time that a batch may go between readings while it's above the highest
-start, and is 4h if left out. A log with a longer gap is refused, if every reading on both sides of it
-is above that start. This holds anywhere in a batch, whatever `--max-gap` is, and catches a pot whose
-logger stopped and whose name was used again the next day. **A reused name can still hide a pot,** if
-the next one comes sooner or is only logged once it's cold, so give each pot its own.
-
-Give each reading its own row. A log is refused if, besides `temperature`, it has another heading that
-begins with "temperature", in any case. Other columns are passed over, so **a probe under any other
-heading is ignored,** such as `probe 2` or `core temperature`.
-
-In either file, a cell with a line break is refused, in any column or heading, since stray quotes
-such as ditto marks could otherwise join two rows. So a note has to fit on one line. A quoted cell
-may have commas and doubled quotes. **A decimal comma in a row that's one cell short loses its
-fraction,** so `41,9` is read as 41 with the note "9".
+| What's refused | Why |
+|-|-|
+| A time with no UTC offset and no `--zone`, or a local time that came twice or was skipped | A change of the clocks could hide an hour. |
+| An offset with a minus sign that `--zone` didn't have at that moment | It may be a range, such as `07:00-07:30`. |
+| A reading below `--coldest` or above `--hottest` | A failed probe writes values such as -196.6 and 999.9. |
+| Two names that differ only in case, spaces or how an accent is encoded, as "Pot 1" and "pot1" do | One pot's readings would be split between two batches. |
+| A gap longer than `--max-hot-gap`, where every reading on both sides is above the highest start. This holds anywhere in a batch, whatever `--max-gap` is. | A logger may have stopped, and its pot's name been used again the next day. |
+| In the log, a heading besides `temperature` that begins with "temperature", in any case | A second probe would be passed over. |
+| In either file, a line break in any cell or heading. A quoted cell may have commas and doubled quotes. | Stray quotes, such as ditto marks, could join two rows. |
 
 ## How a batch is judged
 - A stage starts the **first** time the food is down to its starting temperature, and finishes the
@@ -83,8 +88,7 @@ fraction,** so `41,9` is read as 41 with the note "9".
 
 ## Cooks and reheats
 If the probe stays in from the stove onward, give `--cooked`, a temperature above every stage's
-start, and `--max-heating`. Each needs the other. `--reheats`, from 0 to 9, needs both, and is 0 if
-left out.
+start, and `--max-heating`. Each needs the other, and `--reheats` needs both.
 
     tmp/cooling-audit examples/pots.csv --stages examples/stages.csv --max-gap 1h \
       --zone America/Chicago --cooked 165 --max-heating 2h --reheats 1
@@ -113,23 +117,16 @@ time:
         ...
 
 - A reading at or above `--cooked` is **hot**. A batch that begins below the highest start is
-  **cooking** until its first hot reading. One that's never hot is judged as one cooling, so a PASS
-  with no `cook` row has had no cook checked.
+  **cooking** until its first hot reading, where its first cooling begins. One that's never hot is
+  judged as one cooling.
 - Once a stage has started, the next hot reading is a **reheat**, which begins a new cooling with
-  fresh clocks. Only the first `--reheats` count, and the last cooling has to finish every stage.
-- A stage that hadn't reached its target is timed until the reheat. If any had, the heating is timed
-  too, from the last reading at or below the lowest target that was reached. So log a reading as
-  food comes out of the cooler.
-- A cook or heating that's longer than `--max-heating` is too slow.
-- A reheat beyond `--reheats` isn't timed as heating, and doesn't itself fail a batch.
-- A pot that's reheated and then served is unproven, so end its log before the reheat.
-
-There are two limits to what this can show:
-- **One hot reading is believed.** A probe that touches the pan can end a cook or restart the
-  clocks, and nothing checks how long the food stayed hot.
-- **In a log that begins cool, whatever precedes the first hot reading is taken as cooking.** If it
-  was really a cooling that was logged late, only `--max-heating` limits it, and its gaps fail
-  nothing.
+  fresh clocks. Only the first `--reheats` count.
+- Before a reheat, a stage that never started is left out, and one that hadn't reached its target is
+  timed until the reheat. If any had, the heating is timed too, from the last reading at or below the
+  lowest target that was reached. So log a reading as food comes out of the cooler.
+- A cook or heating that's longer than `--max-heating` is too slow. One verdict covers the batch.
+- The last cooling has to finish every stage. So a pot that's reheated and then served is unproven,
+  and its log should end before the reheat.
 
 [NOTES.md](NOTES.md) has the finer points.
 
@@ -149,8 +146,41 @@ reads:
           2     70      41  2h 58m  4h       in time
 
 Even `2h 1s` reads `2h 1m`, so a time that's over its limit never looks within it. Allowed keeps its
-seconds, and every verdict, Result and exit code is that of the full report. A gap between stages
-that lie apart shows only in the full report.
+seconds, and every verdict, Result and exit code is that of the full report.
+
+A gap between stages that lie apart, such as 135 to 80 and 70 to 41, shows only in the full report.
+So a short one can call a batch unproven while each of its rows says "in time".
+
+## How a batch can pass when it shouldn't
+The audit can only go by the log, and it can't catch these.
+
+**A wrong value can be believed.**
+- Any reading from `--coldest` to `--hottest` is believed, so set them close. `--coldest 25` also
+  catches a 75 that was cut short to 7.
+- One hot reading can end a cook or restart the clocks, even if the probe had failed or touched the
+  pan. Nothing checks how long the food stayed hot.
+- A range of times can pass for an offset that's accepted, as `05:30-06:00` does in a Chicago winter,
+  or any range does without `--zone`.
+- A decimal comma in a row that's one cell short loses its fraction. Under the headings
+  `batch,time,temperature,note`, a row that ends in `41,9` is read as 41 with the note "9".
+
+**Readings can be missed, or given to the wrong pot.**
+- A name that's misspelled in a way that isn't refused makes a second batch, and the first is judged
+  without those readings. "puree" and "purée" are two batches.
+- A name that's used again can hide a pot that was never logged cooling, if the next pot comes within
+  `--max-hot-gap` or is only logged once it's cold.
+- A probe under a heading such as `probe 2` or `core temperature` is ignored.
+
+**A cook or a reheat can go unchecked.**
+- A PASS with no `cook` row has had no cook checked, even under the heading "Cooked at 165".
+- In a log that begins cool, whatever precedes the first hot reading is taken as cooking. If it was
+  really a cooling that was logged late, only `--max-heating` limits it, and its gaps fail nothing.
+- A reheat beyond `--reheats` isn't timed as heating, and doesn't itself fail a batch. The stages'
+  clocks just keep running.
+- After the last reading at or below the lowest target, a gap before a counted reheat fails nothing,
+  even if the food is warm after it. Only `--max-heating` limits it.
+- Readings at one time that disagree about being hot, or about reaching a target, can hide a slow
+  reheat.
 
 ## What's proved, and what's tested
 The judging is proved, for any readings and limits. Reading the files and writing the report's text
@@ -214,11 +244,12 @@ Of the whole command:
   leaves out its libraries, and running out of memory.
 
 ### Only tested
+These jobs have tests, but no proof:
 - **The input:** reading the command line, the files and their times, refusing bad input, gathering
   every row into its batch, and handing on the stages and the other limits as they were given.
 - **All that the report says:** the printed verdicts, times, readings, gaps and final counts, and
   that each stage, cook and reheat gets its row.
-- That a wrong command line exits with 2, and a closed pipe with 141.
+- **Two exit codes:** that a wrong command line exits with 2, and a closed pipe with 141.
 
 The tests run the command on random files, with and without `--brief`. They compare its exit code and
 all that it prints, apart from padding, with a model that works second by second. Those logs have
@@ -233,3 +264,20 @@ be refused just when two of them clash.
 Three more rules are only tested: the refusal of a second temperature heading, on random headings;
 the refusal of an offset that `--zone` didn't have, on each side of a change of the clocks; and that
 empty rows above the headings change nothing but line numbers, on random files, both good and broken.
+
+## Working on the code
+`stet prove` proves the claims, and `stet test --scripts` runs the tests. The modules are in src/.
+
+| Job | Modules |
+|-|-|
+| The command line | main |
+| The shared types | units, limits, batch |
+| Reading the files | sheet, stages_file, and log_file with log_times, probe, batch_names and hot_gaps |
+| Judging one cooling | audit, with curve, crossing, timing and gaps |
+| Following cooks and reheats | history, reheat, heating |
+| Giving the verdict | cooling |
+| Writing the report | report, timeline, wording |
+
+A module's longer proofs are in its parts, such as audit_guarantees.stet. Tests of the whole command
+use the harness in command.tests. The slow models are in model.tests, history_model.tests and
+drawn_files.tests, and must stay apart from the code that they check.
