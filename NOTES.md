@@ -84,6 +84,8 @@ README.md.
 - A CR with no LF after it counts as a line break in a cell, so a file whose lines end that way is
   refused. A file's final line break is optional.
 - A file with no stages or no readings is refused.
+- A log that's refused for `--max-hot-gap` is told of the earliest such gap in the first batch that
+  has one. Where several rows share a time, the message gives the first of them.
 
 ### Times and temperatures
 - A reading is taken as written, so 14:05 is 14:05:00, and a margin for the thermometer's error

@@ -5,7 +5,8 @@ checks such a log against your cooling stages, such as 135 to 70 degrees in two 
 41 in four. For each batch it reports pass or fail, the time that each stage took, and the readings
 behind the verdict. No cooling limit is built in.
 
-Before you sign a report, read [How a batch can pass when it shouldn't](#how-a-batch-can-pass-when-it-shouldnt).
+Before you sign a report, read
+[How a batch can pass when it shouldn't](#how-a-batch-can-pass-when-it-shouldnt).
 
 ## Running an audit
 From the project's top folder, build the program and run it on the example:
@@ -88,7 +89,7 @@ each could hide slow cooling:
 
 ## Cooks and reheats
 If the probe stays in from the stove onward, give `--cooked`, a temperature above every stage's
-start, and `--max-heating`. Each needs the other, and `--reheats` needs both.
+start, and `--max-heating`. Each needs the other, and `--reheats` needs both, even if it's 0.
 
     tmp/cooling-audit examples/pots.csv --stages examples/stages.csv --max-gap 1h \
       --zone America/Chicago --cooked 165 --max-heating 2h --reheats 1
@@ -117,8 +118,8 @@ time:
         ...
 
 - A reading at or above `--cooked` is **hot**. A batch that begins below the highest start is
-  **cooking** until its first hot reading, where its first cooling begins. One that's never hot is
-  judged as one cooling.
+  **cooking** until its first hot reading, where its first cooling begins. Gaps in a cook fail
+  nothing, though `--max-hot-gap` still applies. A batch that's never hot is judged as one cooling.
 - Once a stage has started, the next hot reading is a **reheat**, which begins a new cooling with
   fresh clocks. Only the first `--reheats` count.
 - Before a reheat, a stage that never started is left out, and one that hadn't reached its target is

@@ -19,7 +19,7 @@ spec fn are_believed(entries: [Entry], believed: ProbeRange) -> Bool {
   }
 }
 
-// Every refusal of a log is made here, and a log with several faults is told of the first.
+// Every refusal of a log is made here. Their order decides which of several faults a user is told.
 pub fn parse(text: Str, rules: LogRules, limits: Limits) -> List<Batch> {
   claim if succeeds {
     every batch in result { are_believed(batch.entries, rules.believed) }
